@@ -1,0 +1,169 @@
+// One day of play, from the first letter to the sunset. Nothing here knows about the page.
+import random { Rng }
+import ./errands { Errand, Errands, Word }
+import ./quests { Quest }
+import ./yard { Yard }
+
+pub const stumble_ms = 500
+const release_gap_ms = 700
+
+// What the bard will sing about. A chicken that interrupts the heroic word has a depth of 1.
+pub type Deed =
+  | chased(word: Word, suspended: Errand, depth: Int)
+  | caught(word: Word, resumed: Errand, depth: Int)
+  | stumbled
+
+// The heroic word counts once, a chicken that interrupts it twice, one inside that three times.
+pub fn multiplier(depth: Int) -> Int { depth + 1 }
+
+pub fn reward(word: Word, depth: Int) -> Int {
+  claim result == word.size * (depth + 1)
+
+  word.size * multiplier(depth)
+}
+
+pub type Day {
+  pub readonly quest: Quest,
+  pub readonly heroic_word: Word,
+  pub readonly errands: Errands,
+  pub readonly yard: Yard,
+  // This is none after a wrong letter or a chase, since neither can lead to a chase.
+  pub readonly just_typed: u8? = none,
+  // The sun stands still until the first letter has been typed.
+  pub readonly has_begun: Bool = false,
+  pub readonly ms_left: Int,
+  pub readonly eggs: Int = 0,
+  pub readonly deeds: List<Deed> = [],
+  ms_to_release: Int = 0,
+  rng: Rng,
+}
+  claim 0 <= @ms_left <= @quest.daylight_ms
+  // The last word can only be finished while the sun is still up.
+  claim if @errands.stack.is_empty() { @ms_left > 0 }
+  claim if not @errands.stack.is_empty() { @errands.stack[0].word == @heroic_word }
+
+pub fn Day.new(quest: Quest, seed: Int) -> Day {
+  var rng = random.new(seed)
+  heroic_word = rng.choice(quest.heroic_words()) else panic("a quest has no heroic word")
+  errands = Errands(heroic_word)
+  Day { quest, heroic_word, errands, yard: Yard(), ms_left: quest.daylight_ms, rng }
+}
+
+pub fn Day.is_won(self) -> Bool { @errands.stack.is_empty() }
+
+pub fn Day.is_over(self) -> Bool { @is_won() or @ms_left == 0 }
+
+pub type Outcome = ignored | stumbled | advanced | caught(eggs: Int) | won
+
+pub fn Day.type_letter(edit self, letter: u8) -> Outcome {
+  spec top = old @errands.stack.size - 1
+  spec before = old @errands.stack[top]
+  claim if old @is_over() {
+    identical(self, old self)
+  } else {
+    is_right = letter == before.word[before.typed]
+    finishes = is_right and before.typed == before.word.size - 1
+
+    // Only the active word can change, and then by one letter.
+    @errands.stack[..top] == old @errands.stack[..top]
+      and @errands.stack.size == (if finishes { top } else { top + 1 })
+      and (finishes or @errands.stack[top].word == before.word)
+      and (finishes or @errands.stack[top].typed == before.typed + (if is_right { 1 } else { 0 }))
+      and @just_typed == (if is_right { some(letter) } else { none })
+      and @eggs == old @eggs + (if finishes { before.word.size * (top + 1) } else { 0 })
+  }
+
+  // A right letter never costs any daylight, and a wrong one never costs any eggs.
+  claim if @just_typed is not none { @ms_left == old @ms_left }
+  claim @eggs >= old @eggs
+
+  if @is_over() { return :ignored }
+  depth = @errands.depth()
+  word = @errands.stack[depth].word
+  match @errands.type_letter(letter) {
+    :missed => {
+      @stumble()
+      return :stumbled
+    }
+    :advanced => {
+      @has_begun = true
+      @just_typed = letter
+      return :advanced
+    }
+    :finished => @just_typed = letter
+  }
+
+  eggs = reward(word, depth)
+  @eggs += eggs
+  resumed = @errands.active() else return :won
+  @deeds.push(:caught(word, resumed, depth))
+  :caught(eggs)
+}
+
+fn Day.stumble(edit self) {
+  require not @is_won()
+
+  @just_typed = none
+  if not @has_begun { return }
+  @ms_left = max(@ms_left - stumble_ms, 0)
+  @deeds.push(:stumbled)
+}
+
+// Chases the chicken whose first letter was just typed, and returns false if there's none. That
+// letter went to the suspended word, so the chicken's word starts from its beginning.
+pub fn Day.chase(edit self) -> Bool {
+  claim result
+    == (not old @is_over()
+      and any chicken in old @yard.chickens { old @just_typed == some(chicken.word[0]) })
+  claim if not result { identical(self, old self) }
+  claim if result {
+    any chicken in old @yard.chickens {
+      old @just_typed == some(chicken.word[0])
+        and @errands.stack == old @errands.stack + [Errand { word: chicken.word, typed: 0 }]
+    }
+  }
+
+  // One letter can't start two chases, and starting a chase earns nothing.
+  claim if result { @just_typed is none }
+  claim @eggs == old @eggs and @ms_left == old @ms_left
+
+  if @is_over() { return false }
+  letter = @just_typed else return false
+  chicken = @yard.single_out(letter) else return false
+  suspended = @errands.stack[@errands.depth()]
+  @deeds.push(:chased(chicken.word, suspended, @errands.depth() + 1))
+  @errands.interrupt(chicken.word)
+  @just_typed = none
+
+  // The new word is short, so a chicken for it has to come at once.
+  @ms_to_release = 0
+  true
+}
+
+pub fn Day.pass_time(edit self, ms: Int) {
+  require ms >= 0
+  claim identical(@errands, old @errands) and @eggs == old @eggs
+  claim @just_typed == old @just_typed
+  claim if old @is_over() {
+    identical(self, old self)
+  } else {
+    @ms_left == (if @has_begun { max(old @ms_left - ms, 0) } else { old @ms_left })
+  }
+
+  if @is_over() { return }
+  if @has_begun { @ms_left = max(@ms_left - ms, 0) }
+  active = @errands.stack[@errands.depth()]
+  @yard.run(ms, @quest, @just_typed, active.openings())
+  @ms_to_release -= ms
+  if @ms_to_release > 0 { return }
+  was_released = @yard.release(active, @quest, @chased_words(), edit @rng)
+  @ms_to_release = if was_released { release_gap_ms } else { release_gap_ms / 4 }
+}
+
+pub fn Day.chased_words(self) -> List<Word> {
+  @deeds.filter_map(deed => if deed is :chased(word, _, _) { some(word) } else { none })
+}
+
+pub fn Day.caught_words(self) -> List<Word> {
+  @deeds.filter_map(deed => if deed is :caught(word, _, _) { some(word) } else { none })
+}

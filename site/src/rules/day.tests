@@ -1,0 +1,130 @@
+import ./words { chicken_words }
+
+// A day against the Troll whose heroic word is "magnanimous".
+pub fn magnanimous_day() -> Day {
+  Day { ..Day(:troll, 1), heroic_word: "magnanimous", errands: Errands("magnanimous") }
+}
+
+// Lets out the chicken that has this word, by saying that all the others have been met.
+pub fn let_out(edit day: Day, word: Word) {
+  others = chicken_words.filter(other => other != word)
+  expect day.yard.release(Errand { word }, day.quest, others, edit day.rng)
+}
+
+// Plays a script such as "mag(goose)nan", where a bracket opens a chase for the word that follows.
+// `words` are the chickens' words, in the order that they're chased.
+pub fn play(edit day: Day, script: Str, words: [Word] = []) {
+  var chases = 0
+  for key in script.bytes {
+    match key {
+      '(' => {
+        let_out(edit day, words[chases])
+        chases += 1
+        expect day.chase()
+      }
+      ')' => continue
+      else => _ = day.type_letter(key)
+    }
+  }
+}
+
+test "each level of nesting adds one to the multiplier" {
+  var day = magnanimous_day()
+  play(edit day, "mag(goos(sco(otter)", ["goose", "scone", "otter"])
+  expect day.eggs == 5 * 4
+  play(edit day, "ne)e)")
+  expect day.eggs == 20 + 15 + 10 and not day.is_over()
+  play(edit day, "n(nest)animous", ["nest"])
+  expect day.eggs == 45 + 8 + 11 and day.is_won()
+  expect day.caught_words() == ["otter", "scone", "goose", "nest"]
+}
+
+test "a chicken can be chased only straight after its letter" {
+  var day = magnanimous_day()
+  let_out(edit day, "goose")
+  expect not day.chase()
+  play(edit day, "ma")
+  expect not day.chase()
+  play(edit day, "gn")
+  expect not day.chase()
+
+  // A wrong letter doesn't count, though it's the chicken's.
+  expect day.type_letter('g') == :stumbled
+  expect not day.chase()
+}
+
+test "the letter that starts a chase isn't given to the chicken's word as well" {
+  var day = magnanimous_day()
+  play(edit day, "mag(", ["goose"])
+  expect day.errands.stack == [Errand { word: "magnanimous", typed: 3 }, Errand { word: "goose" }]
+  let_out(edit day, "gravy")
+  expect not day.chase()
+}
+
+test "the sun waits for the first letter, and a stumble then costs half a second" {
+  var day = magnanimous_day()
+  day.pass_time(5000)
+  play(edit day, "zz")
+  expect day.ms_left == 60_000 and day.deeds.is_empty()
+  play(edit day, "mz")
+  day.pass_time(2000)
+  expect day.ms_left == 57_500
+}
+
+test "the last letter counts a moment before sunset, but not at sunset" {
+  var day = magnanimous_day()
+  play(edit day, "magnanimou")
+  day.pass_time(59_999)
+  var late = copy day
+  late.pass_time(1)
+  expect day.type_letter('s') == :won
+  expect late.type_letter('s') == :ignored and late.is_over() and not late.is_won()
+}
+
+type Move = right | wrong | chase | wait(u8)
+
+// The model is a single text of all the letters still owed. A chase puts a word on its front.
+test "a day owes the same letters as a plain model" (quest: Quest, seed: Int, moves: List<Move>) {
+  var day = Day(quest, seed)
+  var owed: Text = day.heroic_word
+  for move in moves {
+    if day.is_over() { return }
+    match move {
+      :right => {
+        _ = day.type_letter(owed[0])
+        owed = owed[1..]
+      }
+      :wrong => _ = day.type_letter(if owed[0] == 'q' { 'z' } else { 'q' })
+      :chase => if day.chase() {
+        owed = day.chased_words().last().map(word => word + owed) else ""
+      }
+      :wait(ticks) => wait_and_check_newcomers(edit day, Int(ticks) * 10)
+    }
+
+    left = day.errands.stack.reversed().map(errand => "{errand.word[errand.typed..]}")
+    expect left.join("") == owed
+  }
+}
+
+fn wait_and_check_newcomers(edit day: Day, ms: Int) {
+  before = day.yard.chickens.map(chicken => chicken.word)
+  day.pass_time(ms)
+  active = day.errands.active() else return
+  for chicken in day.yard.chickens {
+    expect before.has(chicken.word) or active.word[active.typed..].has(chicken.word[0])
+  }
+}
+
+test "a quick hero who chases whatever comes meets chickens, and gets home" (quest: Quest, seed: Int) {
+  var day = Day(quest, seed), deepest = 0
+  while not day.is_over() {
+    day.pass_time(100)
+    if deepest < 20 and day.chase() {
+      deepest = max(deepest, day.errands.depth())
+    } else {
+      _ = day.type_letter(day.errands.stack[day.errands.depth()].next_letter())
+    }
+  }
+
+  expect day.is_won() and deepest >= 1
+}
