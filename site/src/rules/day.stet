@@ -5,6 +5,7 @@ import ./quests { Quest }
 import ./yard { Yard }
 
 pub const stumble_ms = 500
+pub const reminder_ms = 5000
 const release_gap_ms = 700
 
 // What the bard will sing about. A chicken that interrupts the heroic word has a depth of 1.
@@ -12,6 +13,7 @@ pub type Deed =
   | chased(word: Word, suspended: Errand, depth: Int)
   | caught(word: Word, resumed: Errand, depth: Int)
   | stumbled
+  | forgot(word: Word)
 
 // The heroic word counts once, a chicken that interrupts it twice, one inside that three times.
 pub fn multiplier(depth: Int) -> Int { depth + 1 }
@@ -29,6 +31,8 @@ pub type Day {
   pub readonly yard: Yard,
   // This is none after a wrong letter or a chase, since neither can lead to a chase.
   pub readonly just_typed: u8? = none,
+  // Whether the active word has been resumed, and the bard hasn't been asked for it since.
+  pub readonly is_from_memory: Bool = false,
   // The sun stands still until the first letter has been typed.
   pub readonly has_begun: Bool = false,
   pub readonly ms_left: Int,
@@ -73,6 +77,9 @@ pub fn Day.type_letter(edit self, letter: u8) -> Outcome {
       and @eggs == old @eggs + (if finishes { before.word.size * (top + 1) } else { 0 })
   }
 
+  // A word that resumes is hidden, and typing doesn't bring it back.
+  claim @is_from_memory == (old @is_from_memory or @errands.stack.size <= top)
+
   // A right letter never costs any daylight, and a wrong one never costs any eggs.
   claim if @just_typed is not none { @ms_left == old @ms_left }
   claim @eggs >= old @eggs
@@ -95,6 +102,7 @@ pub fn Day.type_letter(edit self, letter: u8) -> Outcome {
 
   eggs = reward(word, depth)
   @eggs += eggs
+  @is_from_memory = true
   resumed = @errands.active() else return :won
   @deeds.push(:caught(word, resumed, depth))
   :caught(eggs)
@@ -125,6 +133,7 @@ pub fn Day.chase(edit self) -> Bool {
 
   // One letter can't start two chases, and starting a chase earns nothing.
   claim if result { @just_typed is none }
+  claim if result { not @is_from_memory }
   claim @eggs == old @eggs and @ms_left == old @ms_left
 
   if @is_over() { return false }
@@ -133,6 +142,7 @@ pub fn Day.chase(edit self) -> Bool {
   suspended = @errands.stack[@errands.depth()]
   @deeds.push(:chased(chicken.word, suspended, @errands.depth() + 1))
   @errands.interrupt(chicken.word)
+  @is_from_memory = false
   @just_typed = none
 
   // The new word is short, so a chicken for it has to come at once.
@@ -140,10 +150,34 @@ pub fn Day.chase(edit self) -> Bool {
   true
 }
 
+pub fn Day.can_ask_bard(self) -> Bool {
+  @is_from_memory and not @is_won() and @ms_left > reminder_ms
+}
+
+// The bard shows a forgotten word until it's next suspended, but takes his time about it.
+pub fn Day.ask_bard(edit self) -> Bool {
+  claim result == (old @is_from_memory and not old @is_over() and old @ms_left > reminder_ms)
+  claim if result {
+    not @is_from_memory and @ms_left == old @ms_left - reminder_ms
+  } else {
+    identical(self, old self)
+  }
+
+  // Asking for help never ends the day, loses the hero's place or costs an egg.
+  claim @is_over() == old @is_over()
+  claim identical(@errands, old @errands) and @eggs == old @eggs
+
+  if not @can_ask_bard() { return false }
+  @ms_left -= reminder_ms
+  @is_from_memory = false
+  @deeds.push(:forgot(@errands.stack[@errands.depth()].word))
+  true
+}
+
 pub fn Day.pass_time(edit self, ms: Int) {
   require ms >= 0
   claim identical(@errands, old @errands) and @eggs == old @eggs
-  claim @just_typed == old @just_typed
+  claim @just_typed == old @just_typed and @is_from_memory == old @is_from_memory
   claim if old @is_over() {
     identical(self, old self)
   } else {

@@ -115,7 +115,10 @@ fn wait_and_check_newcomers(edit day: Day, ms: Int) {
   }
 }
 
-test "a quick hero who chases whatever comes meets chickens, and gets home" (quest: Quest, seed: Int) {
+test "a quick hero who chases whatever comes meets chickens, and gets home" (
+  quest: Quest,
+  seed: Int,
+) {
   var day = Day(quest, seed), deepest = 0
   while not day.is_over() {
     day.pass_time(100)
@@ -127,4 +130,20 @@ test "a quick hero who chases whatever comes meets chickens, and gets home" (que
   }
 
   expect day.is_won() and deepest >= 1
+}
+
+test "the bard charges five seconds, once, and only for a word that's hidden" {
+  var day = magnanimous_day()
+  play(edit day, "mag(goo", ["goose"])
+  expect not day.ask_bard()
+  play(edit day, "se)")
+  expect day.ask_bard() and not day.ask_bard()
+  expect day.ms_left == 55_000
+}
+
+test "the bard won't be asked when that would take the last of the light" {
+  var day = magnanimous_day()
+  play(edit day, "mag(goose)", ["goose"])
+  day.pass_time(55_000)
+  expect not day.ask_bard() and not day.is_over()
 }

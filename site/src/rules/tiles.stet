@@ -1,0 +1,61 @@
+// What the player may see of each word. The page draws words only from these tiles.
+import ./day { Day }
+import ./errands { Errand }
+
+// A hidden letter is none. `has_chicken` says that a chicken could be chased from this letter.
+pub data Tile { letter: u8?, is_typed: Bool, has_chicken: Bool = false }
+
+// The tiles of the active word.
+pub fn active_tiles(day: Day) -> List<Tile> {
+  require not day.is_won()
+  spec active = day.errands.stack[day.errands.stack.size - 1]
+  claim result.size == active.word.size
+  claim every at, tile in result {
+    tile.is_typed == (at < active.typed) and (tile.letter is none or tile.letter == active.word[at])
+  }
+
+  claim if not day.is_from_memory { result.all(tile => tile.letter is not none) }
+
+  // A resumed word's tiles say nothing about the letters that are still to be typed.
+  claim if day.is_from_memory {
+    every at in active.typed..result.size { result[at] == Tile { letter: none, is_typed: false } }
+  }
+
+  errand = day.errands.stack[day.errands.depth()]
+  if day.is_from_memory { return remembered_tiles(errand, day.quest.is_misty) }
+  List.filled_by(errand.word.size, at => {
+    letter = errand.word[at]
+    is_opening = errand.typed <= at < errand.word.size - 1
+    has_chicken = is_opening and day.yard.has_initial(letter)
+    Tile { letter, is_typed: at < errand.typed, has_chicken }
+  })
+}
+
+// The tiles of each suspended word, starting with the heroic one.
+pub fn suspended_tiles(day: Day) -> List<List<Tile>> {
+  claim result.size == day.errands.depth()
+  claim every depth, tiles in result {
+    every at in day.errands.stack[depth].typed..tiles.size { tiles[at].letter is none }
+  }
+
+  suspended = day.errands.stack[..day.errands.depth()]
+  suspended.map(errand => remembered_tiles(errand, day.quest.is_misty))
+}
+
+fn remembered_tiles(errand: Errand, is_misty: Bool) -> List<Tile> {
+  List.filled_by(errand.word.size, at => {
+    is_typed = at < errand.typed
+
+    // A mist leaves only the last letter that was typed.
+    is_shown = if is_misty { at == errand.typed - 1 } else { is_typed }
+    Tile { letter: if is_shown { some(errand.word[at]) } else { none }, is_typed }
+  })
+}
+
+// The tiles as text, such as "MAGnanimous", "MAG________" or, in a mist, "••G________".
+pub fn spell(tiles: [Tile]) -> Text { tiles.map(spell_tile).join("") }
+
+fn spell_tile(tile: Tile) -> Text {
+  letter = tile.letter else return if tile.is_typed { "•" } else { "_" }
+  if tile.is_typed { "{Char(letter)}".upper_ascii() } else { "{Char(letter)}" }
+}

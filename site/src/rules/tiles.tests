@@ -1,0 +1,38 @@
+import ./day { let_out, magnanimous_day, play }
+
+test "a word is shown when it's new, and hidden from the place where it resumes" {
+  var day = magnanimous_day()
+  play(edit day, "mag")
+  expect spell(active_tiles(day)) == "MAGnanimous"
+  play(edit day, "(goos(s", ["goose", "scone"])
+  expect spell(active_tiles(day)) == "Scone"
+  expect suspended_tiles(day).map(tiles => spell(tiles)) == ["MAG________", "GOOS_"]
+  play(edit day, "cone)e)na")
+  expect spell(active_tiles(day)) == "MAGNA______"
+}
+
+test "the bard's reminder lasts until the word is suspended again" {
+  var day = magnanimous_day()
+  play(edit day, "mag(goose)", ["goose"])
+  expect day.ask_bard()
+  play(edit day, "n")
+  expect spell(active_tiles(day)) == "MAGNanimous"
+  play(edit day, "(nest)", ["nest"])
+  expect spell(active_tiles(day)) == "MAGN_______"
+}
+
+test "a mist hides all but the last letter typed" {
+  tiles = remembered_tiles(Errand { word: "gooseberry", typed: 4 }, true)
+  expect spell(tiles) == "•••S______"
+}
+
+test "the letters ahead that have a chicken are marked" {
+  var day = magnanimous_day()
+  let_out(edit day, "apron")
+  let_out(edit day, "scone")
+  play(edit day, "mag")
+  marks = active_tiles(day).map(tile => if tile.has_chicken { "^" } else { "." })
+
+  // The first "a" has gone by, and the "s" ends the word.
+  expect marks.join("") == "....^......"
+}
