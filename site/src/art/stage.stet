@@ -1,0 +1,22 @@
+// Where things stand. Drawings use the stage's units, and the stage stretches to any window's
+// shape.
+
+const least_width = 540.0
+const least_height = 660.0
+
+// `scale` is how many of the page's pixels one unit takes.
+pub data Stage { width: F64, height: F64, scale: F64 }
+
+pub fn Stage.new(page_width: F64, page_height: F64) -> Stage {
+  scale = min(page_width / least_width, page_height / least_height)
+  Stage { width: page_width / scale, height: page_height / scale, scale }
+}
+
+pub fn Stage.middle(self) -> F64 { @width / 2.0 }
+
+pub fn Stage.horizon(self) -> F64 { @height - 290.0 }
+
+pub fn Stage.road(self) -> F64 { @height - 196.0 }
+
+// The foe waits here, on the slope beyond the road.
+pub fn Stage.lair(self) -> (F64, F64) { (@width * 0.88 - 20.0, @height - 238.0) }

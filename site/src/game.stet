@@ -1,0 +1,30 @@
+// What the page knows, and the ways in which that changes.
+import ./rules/day { Day }
+import ./rules/quests { Quest }
+
+// A frame that comes later than this counts as no longer, so a hiccup doesn't eat the daylight.
+const longest_frame_ms = 250
+
+pub type Screen = title | playing
+
+pub var screen = Screen.title
+pub var today = Day(:troll, 0)
+pub var seconds = 0.0
+
+pub fn begin(quest: Quest) {
+  @today = Day(quest, Random.below(1_000_000_000))
+  @screen = :playing
+}
+
+pub fn type_letter(letter: u8) {
+  if @screen != :playing { return }
+  _ = @today.type_letter(letter)
+}
+
+pub fn pass_time(elapsed_ms: Int) {
+  ms = elapsed_ms.clamp(0, longest_frame_ms)
+  @seconds += F64(ms) / 1000.0
+  if @screen != :playing { return }
+  @today.pass_time(ms)
+  if @today.is_over() { @screen = :title }
+}

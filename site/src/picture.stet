@@ -1,0 +1,50 @@
+// The canvas, and the loop that moves the game on and draws it.
+import browser
+import ./art/brush { Brush }
+import ./art/scene { draw_scene }
+import ./art/stage { Stage }
+import ./game
+
+pub view Picture() {
+  <canvas
+    role="img"
+    aria-label="The road out of the village"
+    on.mount={await animate(element)}
+  ></canvas>
+}
+
+fn animate(canvas: HTMLCanvasElement) {
+  pen = canvas.get_context("2d") else return
+  var last_frame = await next_frame_ms()
+  loop {
+    now = await next_frame_ms()
+    game.pass_time(now - last_frame)
+    last_frame = now
+    paint(canvas, Brush { pen })
+  }
+}
+
+// Rounding the times, and not the gaps between them, keeps the game's clock from drifting.
+fn next_frame_ms() -> Int {
+  now = await Window.next_frame()
+  now.round().to_int() else panic("a frame has no time")
+}
+
+fn paint(canvas: HTMLCanvasElement, brush: Brush) {
+  (width, height) = (F64(canvas.client_width), F64(canvas.client_height))
+  if width < 1.0 or height < 1.0 { return }
+  sharpness = min(window.device_pixel_ratio, 2.0)
+  (across, down) = ((width * sharpness).round(), (height * sharpness).round())
+  if F64(canvas.width) != across or F64(canvas.height) != down {
+    canvas.width = across
+    canvas.height = down
+  }
+
+  stage = Stage(width, height)
+  brush.at(
+    0.0,
+    0.0,
+    () => draw_scene(brush, stage, game.today, game.seconds),
+    scale: stage.scale * sharpness,
+  )
+}
