@@ -1,4 +1,5 @@
 import ./game
+import ./hud { Hud }
 import ./picture { Picture }
 import ./rules/quests { Quest }
 
@@ -6,6 +7,7 @@ view Page() {
   <main on.keydown={press(event)}>
     <div class="stage">
       <Picture/>
+      if game.screen == :playing { <Hud/> }
     </div>
     <footer>
       if game.screen == :title {

@@ -1,6 +1,8 @@
-import test_tabs { BrowserTab, TestColor, css, open_tab, wait }
+import test_tabs { BrowserTab, TestColor, css, wait }
+import ./art/banner { banner_y, tile_place }
 import ./art/sky { sun_place }
 import ./art/stage { Stage }
+import ./player { active_word, start, type_keys }
 
 with test_tabs
 
@@ -16,11 +18,38 @@ fn color_on_stage(tab: BrowserTab, x: F64, y: F64) -> TestColor {
 }
 
 test "the sun is low in the east until the day begins" {
-  tab = open_tab("/")
-  tab.set_frame_rate(4)
-  tab.click("The Troll")
+  tab = start()
   wait(5s)
   (x, y) = sun_place(stage_of(tab), 0.0)
   sun = color_on_stage(tab, x, y)
   expect x < 100.0 and sun.r > 250 and sun.b < 170
+}
+
+// The color near the top of a tile, which is clear of its letter.
+fn tile_color(tab: BrowserTab, at: Int) -> (Int, Int, Int) {
+  stage = stage_of(tab)
+  (x, y) = tile_place(stage, at, active_word(tab).char_count())
+  color = color_on_stage(tab, stage.middle() + x, banner_y(stage) + y - 25.0)
+  (color.r, color.g, color.b)
+}
+
+const red = (0xb9, 0x34, 0x25)
+const gold = (0xff, 0xc9, 0x3c)
+const parchment = (0xff, 0xf6, 0xdf)
+
+test "the banner fills in the letters that are typed, and lights up the next" {
+  tab = start()
+  type_keys(tab, active_word(tab)[..2])
+  wait(1s)
+  expect [0, 1, 2, 3].map(at => tile_color(tab, at)) == [red, red, gold, parchment]
+}
+
+test "halfway through the day the sun is high, and has left the east" {
+  tab = start()
+  type_keys(tab, active_word(tab)[..1])
+  wait(30s)
+  stage = stage_of(tab)
+  (dawn_x, dawn_y) = sun_place(stage, 0.0)
+  expect color_on_stage(tab, stage.width * 0.4, 68.0).b < 170
+  expect color_on_stage(tab, dawn_x, dawn_y).b > 200
 }

@@ -1,5 +1,6 @@
 // Puts the drawings together, from back to front.
 import ../rules/day { Day }
+import ./banner { banner_y, draw_banner }
 import ./brush { Brush }
 import ./land { draw_land }
 import ./sky { cast_light, draw_sky }
@@ -10,4 +11,6 @@ pub fn draw_scene(brush: Brush, stage: Stage, day: Day, seconds: F64) {
   draw_sky(brush, stage, hour, seconds)
   draw_land(brush, stage, day.quest, 0.0, seconds)
   cast_light(brush, stage, hour)
+  if day.is_over() { return }
+  brush.at(stage.middle(), banner_y(stage), () => draw_banner(brush, stage, day, seconds))
 }

@@ -1,0 +1,105 @@
+// The active word on its banner, with the suspended words piled up behind it.
+import ../rules/day { Day, multiplier }
+import ../rules/tiles { Tile, active_tiles, spell, suspended_tiles }
+import ../rules/villagers { owner_of }
+import ./brush { Brush, gold, ink, parchment }
+import ./hues { hue_at }
+import ./stage { Stage }
+
+const half_height = 62.0
+const tile_height = 60.0
+const hidden_tile = "#e9d9b4"
+
+// Only the latest few of the suspended words have room to be read.
+const legible_cards = 3
+const most_cards = 10
+
+pub fn banner_y(stage: Stage) -> F64 { stage.horizon() * 0.5 + 28.0 }
+
+fn tile_width(stage: Stage, count: Int) -> F64 { min(54.0, (stage.width - 52.0) / F64(count)) }
+
+// The middle of one tile of `count`, measured from the middle of the banner.
+pub fn tile_place(stage: Stage, at: Int, count: Int) -> (F64, F64) {
+  ((F64(at) - F64(count - 1) / 2.0) * tile_width(stage, count), 8.0)
+}
+
+// Draws with the origin at the middle of the banner.
+pub fn draw_banner(brush: Brush, stage: Stage, day: Day, seconds: F64) {
+  require not day.is_won()
+
+  tiles = active_tiles(day)
+  color = hue_at(day.errands.depth()).color
+  width = max(tile_width(stage, tiles.size) * F64(tiles.size) + 32.0, 400.0)
+  draw_pile(brush, day)
+  brush.box(-width / 2.0, 7.0 - half_height, width, 2.0 * half_height, 16.0, "rgb(53 35 31 / 0.25)")
+  brush.card(-width / 2.0, -half_height, width, 2.0 * half_height, 16.0, parchment)
+  brush.write(caption(day), 0.0, 21.0 - half_height, 17.0, color)
+
+  cursor = tiles.count(tile => tile.is_typed)
+  for at, tile in tiles {
+    (x, y) = tile_place(stage, at, tiles.size)
+    brush.at(x, y, () => {
+      draw_tile(brush, tile, tile_width(stage, tiles.size), color, at == cursor)
+      if tile.has_chicken { draw_egg_mark(brush, seconds) }
+    })
+  }
+
+  if day.errands.depth() > 0 {
+    brush.at(width / 2.0 - 22.0, 2.0 - half_height, () => draw_multiplier(brush, day), turn: 0.18)
+  }
+}
+
+fn caption(day: Day) -> Text {
+  depth = day.errands.depth()
+  if depth == 0 {
+    return if day.is_from_memory { "Now, where were we?" } else { "The heroic word" }
+  }
+
+  owner = owner_of(day.errands.stack[depth].word).name
+  if day.is_from_memory { "Back to the {owner}’s hen…" } else { "But first, the {owner}’s hen!" }
+}
+
+fn draw_tile(brush: Brush, tile: Tile, width: F64, color: Str, is_next: Bool) {
+  (left, top, inner) = (1.5 - width / 2.0, -tile_height / 2.0, width - 3.0)
+  if tile.is_typed {
+    brush.box(left, top, inner, tile_height, 8.0, color)
+  } else if is_next {
+    brush.card(left, top, inner, tile_height, 8.0, gold)
+  } else if tile.letter is none {
+    brush.box(left, top, inner, tile_height, 8.0, hidden_tile)
+  }
+
+  size = min(width * 0.92, 44.0)
+  match tile.letter {
+    some(letter) =>
+      brush.write("{Char(letter)}", 0.0, 1.0, size, if tile.is_typed { "white" } else { ink })
+    none if tile.is_typed => brush.dot(0.0, 2.0, 4.0, "rgb(255 255 255 / 0.6)")
+    none if is_next => brush.write("?", 0.0, 2.0, size * 0.8, "rgb(53 35 31 / 0.5)")
+    none => {}
+  }
+}
+
+// An egg rocks under each letter that a chicken is waiting for.
+fn draw_egg_mark(brush: Brush, seconds: F64) {
+  egg = "M0-22c6 0 9.5 9 9.5 13a9.5 9 0 0 1-19 0c0-4 3.5-13 9.5-13z"
+  brush.at(0.0, 57.0, () => brush.shape(egg, gold), turn: 0.22 * (seconds * 7.0).sin())
+}
+
+fn draw_multiplier(brush: Brush, day: Day) {
+  brush.blob(0.0, 0.0, 28.0, 24.0, gold)
+  brush.write("×{multiplier(day.errands.depth())}", 0.0, 1.0, 21.0, ink)
+}
+
+fn draw_pile(brush: Brush, day: Day) {
+  pile = suspended_tiles(day)
+  for depth in max(pile.size - most_cards, 0)..pile.size {
+    back = pile.size - depth
+    rise = 26.0 * F64(min(back, legible_cards)) + 6.0 * F64(max(back - legible_cards, 0))
+    width = 350.0 - 14.0 * F64(back)
+    brush.card(-width / 2.0, -half_height - rise, width, rise + 20.0, 10.0, hue_at(depth).color)
+    if back <= legible_cards {
+      typed = spell(pile[depth].filter(tile => tile.is_typed)).lower_ascii()
+      brush.write("{typed}…", 0.0, 14.0 - half_height - rise, 16.0, "white")
+    }
+  }
+}

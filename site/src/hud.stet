@@ -1,0 +1,27 @@
+// The figures that lie over the picture during a day.
+import icons { Icon }
+import ./game
+import ./rules/tiles { active_tiles, spell, suspended_tiles }
+
+pub view Hud() {
+  live seconds_left = game.today.ms_left.ceil_div(1000)
+
+  <header>
+    <p class="chip eggs"><Icon name={icons.egg}/>{game.today.eggs.with_noun("egg", "eggs")}</p>
+    <p class="chip daylight" class.late={@seconds_left <= 10} role="timer">
+      <Icon name={icons.sun}/>
+      "{@seconds_left} s"
+    </p>
+  </header>
+  if not game.today.is_won() { <Transcript/> }
+}
+
+// What the canvas shows, as text for a screen reader.
+view Transcript() {
+  <div class="sr-only">
+    <p class="word">{spell(active_tiles(game.today))}</p>
+    <ol class="suspended" aria-label="Suspended words">
+      for depth, tiles in suspended_tiles(game.today) key depth { <li>{spell(tiles)}</li> }
+    </ol>
+  </div>
+}
