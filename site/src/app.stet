@@ -19,12 +19,27 @@ view Page() {
   </main>
 }
 
+type Command = letter(u8) | chase | ask_bard
+
+fn command_for(key: Str) -> Command? {
+  match key.lower_ascii().bytes {
+    [' '] => :chase
+    ['?'] => :ask_bard
+    [letter] if letter is 'a'..='z' => :letter(letter)
+    else => none
+  }
+}
+
 fn press(event: KeyEvent) {
   if game.screen != :playing or event.ctrl or event.meta or event.alt { return }
-  [letter] = event.key.lower_ascii().bytes else return
-  if letter is not 'a'..='z' { return }
+  command = command_for(event.key) else return
   event.prevent_default()
 
   // A key that's held down is still only one keystroke.
-  if not event.repeat { game.type_letter(letter) }
+  if event.repeat { return }
+  match command {
+    :letter(letter) => game.type_letter(letter)
+    :chase => game.chase()
+    :ask_bard => game.ask_bard()
+  }
 }

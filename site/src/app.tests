@@ -1,5 +1,5 @@
 import test_tabs { wait }
-import ./player { active_word, start, text_of, type_keys }
+import ./player { active_word, chase_next, start, text_of, type_keys }
 
 with test_tabs
 
@@ -30,4 +30,46 @@ test "capitals count, but shortcuts, digits and a held key's repeats don't" {
   type_keys(tab, "1234")
   expect active_word(tab) == word[..2].upper_ascii() + word[2..]
   expect text_of(tab, ".daylight") == "60 s"
+}
+
+test "chickens interrupt chickens, and each word comes back hidden, latest first" {
+  tab = start()
+  heroic = chase_next(tab)
+  outer = chase_next(tab)
+  inner = active_word(tab)
+  expect outer.typed[0] == heroic.typed.bytes.last() and inner[0] == outer.typed.bytes.last()
+  expect inner == inner.lower_ascii()
+  expect text_of(tab, ".suspended li") == "{heroic.hidden()} | {outer.hidden()}"
+
+  type_keys(tab, inner)
+  expect active_word(tab) == outer.hidden()
+  expect text_of(tab, ".eggs") == "{3 * inner.size} eggs"
+
+  type_keys(tab, outer.rest)
+  expect active_word(tab) == heroic.hidden()
+  expect text_of(tab, ".eggs") == "{3 * inner.size + 2 * (outer.typed + outer.rest).size} eggs"
+}
+
+test "Space does no harm when no chicken is in reach, or when it's pressed twice" {
+  tab = start()
+  word = active_word(tab)
+  wait(3s)
+  tab.press("space")
+  expect active_word(tab) == word
+
+  heroic = chase_next(tab)
+  chicken = active_word(tab)
+  wait(2s)
+  tab.press("space")
+  expect active_word(tab) == chicken and text_of(tab, ".suspended li") == heroic.hidden()
+}
+
+test "a question mark buys the forgotten word from the bard, for five seconds" {
+  tab = start()
+  heroic = chase_next(tab)
+  type_keys(tab, active_word(tab))
+  tab.press("?")
+  tab.press("?")
+  expect active_word(tab) == heroic.typed.upper_ascii() + heroic.rest
+  expect text_of(tab, ".daylight") == "55 s"
 }

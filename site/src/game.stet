@@ -21,6 +21,16 @@ pub fn type_letter(letter: u8) {
   _ = @today.type_letter(letter)
 }
 
+pub fn chase() {
+  if @screen != :playing { return }
+  _ = @today.chase()
+}
+
+pub fn ask_bard() {
+  if @screen != :playing { return }
+  _ = @today.ask_bard()
+}
+
 pub fn pass_time(elapsed_ms: Int) {
   ms = elapsed_ms.clamp(0, longest_frame_ms)
   @seconds += F64(ms) / 1000.0

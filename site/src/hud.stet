@@ -23,5 +23,10 @@ view Transcript() {
     <ol class="suspended" aria-label="Suspended words">
       for depth, tiles in suspended_tiles(game.today) key depth { <li>{spell(tiles)}</li> }
     </ol>
+    <ul class="chickens" aria-label="Chickens">
+      for chicken in game.today.yard.chickens key chicken.word {
+        <li class.in-reach={game.today.chicken_in_reach() == chicken}>{chicken.word}</li>
+      }
+    </ul>
   </div>
 }

@@ -1,8 +1,9 @@
 import test_tabs { BrowserTab, TestColor, css, wait }
 import ./art/banner { banner_y, tile_place }
+import ./art/meadow { runner_place }
 import ./art/sky { sun_place }
 import ./art/stage { Stage }
-import ./player { active_word, start, type_keys }
+import ./player { active_word, approach_chicken, chase_next, start, type_keys }
 
 with test_tabs
 
@@ -52,4 +53,48 @@ test "halfway through the day the sun is high, and has left the east" {
   (dawn_x, dawn_y) = sun_place(stage, 0.0)
   expect color_on_stage(tab, stage.width * 0.4, 68.0).b < 170
   expect color_on_stage(tab, dawn_x, dawn_y).b > 200
+}
+
+// Whether any ink shows on a line through the middle of a tile.
+fn has_writing(tab: BrowserTab, at: Int) -> Bool {
+  stage = stage_of(tab)
+  (x, y) = tile_place(stage, at, active_word(tab).size)
+  [-12.0, -9.0, -6.0, -3.0, 0.0, 3.0, 6.0, 9.0].any(offset => {
+    color_on_stage(tab, stage.middle() + x + offset, banner_y(stage) + y + 4.0).r < 120
+  })
+}
+
+test "the banner has no writing where a resumed word's letters were" {
+  tab = start()
+  last = active_word(tab).size - 1
+  wait(400ms)
+  expect has_writing(tab, last)
+  _ = chase_next(tab)
+  type_keys(tab, active_word(tab))
+  wait(1s)
+  expect not has_writing(tab, last)
+}
+
+// Looks along each lane for a stretch of gold cloth.
+fn count_lit_pennants(tab: BrowserTab) -> Int {
+  stage = stage_of(tab)
+  [0, 1, 2].count(lane => {
+    (_, y) = runner_place(stage, lane, 0.5)
+    spots = List.filled_by(30, step => stage.width * 0.5 + 18.0 * F64(step))
+    golden = spots.count(x => {
+      color = color_on_stage(tab, x, y - 13.5)
+      (color.r, color.g, color.b) == gold
+    })
+
+    golden >= 3
+  })
+}
+
+test "a pennant turns gold while its chicken can be chased" {
+  tab = start()
+  wait(400ms)
+  expect count_lit_pennants(tab) == 0
+  _ = approach_chicken(tab)
+  wait(400ms)
+  expect count_lit_pennants(tab) == 1
 }

@@ -1,5 +1,5 @@
 // What the page's tests do as a player, and what they read from the page.
-import test_tabs { BrowserTab, css, open_tab }
+import test_tabs { BrowserTab, css, open_tab, wait }
 
 pub fn start(quest: Str = "The Troll") -> BrowserTab {
   tab = open_tab("/")
@@ -16,3 +16,29 @@ pub fn active_word(tab: BrowserTab) -> Text { text_of(tab, ".word") }
 pub fn type_keys(tab: BrowserTab, letters: Str) {
   for letter in letters.chars { tab.press("{letter}") }
 }
+
+// A word that has been suspended: the letters that were typed, and those that are still owed.
+pub data Broken { typed: Text, rest: Text }
+
+// Types the active word, which has to be showing, as far as the first chicken in reach.
+pub fn approach_chicken(tab: BrowserTab) -> Broken {
+  wait(3s)
+  word = active_word(tab).lower_ascii()
+  for at in active_word(tab).bytes.count(letter => letter is 'A'..='Z')..word.size - 1 {
+    tab.press(word[at..at + 1])
+    if tab.count(css(".in-reach")) == 1 {
+      return Broken { typed: word[..at + 1], rest: word[at + 1..] }
+    }
+  }
+
+  panic("no chicken came for {word}")
+}
+
+pub fn chase_next(tab: BrowserTab) -> Broken {
+  broken = approach_chicken(tab)
+  tab.press("space")
+  broken
+}
+
+// How a word looks when it's been resumed.
+pub fn Broken.hidden(self) -> Text { @typed.upper_ascii() + "_".repeat(@rest.size) }

@@ -44,6 +44,14 @@ pub fn draw_banner(brush: Brush, stage: Stage, day: Day, seconds: F64) {
     })
   }
 
+  if day.chicken_in_reach() is some(chicken) {
+    brush.at(
+      0.0,
+      half_height + 34.0,
+      () => draw_offer(brush, chicken.word, day.errands.depth() + 1),
+    )
+  }
+
   if day.errands.depth() > 0 {
     brush.at(width / 2.0 - 22.0, 2.0 - half_height, () => draw_multiplier(brush, day), turn: 0.18)
   }
@@ -102,4 +110,15 @@ fn draw_pile(brush: Brush, day: Day) {
       brush.write("{typed}…", 0.0, 14.0 - half_height - rise, 16.0, "white")
     }
   }
+}
+
+// Says, under the banner, what a chase would be for.
+fn draw_offer(brush: Brush, word: Str, depth: Int) {
+  offer = "chase “{word}”  ×{multiplier(depth)}"
+  width = brush.width_of(offer, 19.0) + 116.0
+  left = -width / 2.0
+  brush.box(left, -20.0, width, 40.0, 20.0, ink)
+  brush.box(left + 7.0, -14.0, 82.0, 28.0, 14.0, gold)
+  brush.write("Space", left + 48.0, 1.0, 17.0, ink)
+  brush.write(offer, 42.0, 1.0, 19.0, parchment)
 }

@@ -2,7 +2,7 @@
 import random { Rng }
 import ./errands { Errand, Errands, Word }
 import ./quests { Quest }
-import ./yard { Yard }
+import ./yard { Chicken, Yard }
 
 pub const stumble_ms = 500
 pub const reminder_ms = 5000
@@ -117,6 +117,13 @@ fn Day.stumble(edit self) {
   @deeds.push(:stumbled)
 }
 
+// The chicken that `chase` would go after.
+pub fn Day.chicken_in_reach(self) -> Chicken? {
+  if @is_over() { return none }
+  letter = try @just_typed
+  @yard.chickens.first_where(chicken => chicken.initial() == letter)
+}
+
 // Chases the chicken whose first letter was just typed, and returns false if there's none. That
 // letter went to the suspended word, so the chicken's word starts from its beginning.
 pub fn Day.chase(edit self) -> Bool {
@@ -129,6 +136,12 @@ pub fn Day.chase(edit self) -> Bool {
       old @just_typed == some(chicken.word[0])
         and @errands.stack == old @errands.stack + [Errand { word: chicken.word, typed: 0 }]
     }
+  }
+
+  // The chicken that the page lights up is the one that's chased.
+  claim match old @chicken_in_reach() {
+    some(chicken) => result and @errands.stack[@errands.stack.size - 1].word == chicken.word
+    none => not result
   }
 
   // One letter can't start two chases, and starting a chase earns nothing.

@@ -1,0 +1,40 @@
+// The chickens that run through the meadow, from right to left.
+import ../rules/day { Day }
+import ../rules/errands { Word }
+import ../rules/villagers { owner_of }
+import ./brush { Brush, mix }
+import ./hen { draw_hen, draw_pennant }
+import ./stage { Stage }
+
+// Where a chicken is, when it has run this share of the way. It bursts in, so that its word can be
+// read at once, and then settles to a trot.
+pub fn runner_place(stage: Stage, lane: Int, share: F64) -> (F64, F64) {
+  trot = mix(stage.width - 250.0, -110.0, share)
+  entrance = 300.0 * (-share * 40.0).exp()
+  (trot + entrance, stage.road() + 76.0 + 54.0 * F64(lane))
+}
+
+pub fn draw_runners(brush: Brush, stage: Stage, day: Day, seconds: F64) {
+  for chicken in day.yard.chickens.sorted_by(chicken => chicken.lane) {
+    share = F64(chicken.run_ms) / F64(day.quest.crossing_ms)
+    is_lit = day.chicken_in_reach() == chicken
+    draw_runner(brush, stage, chicken.word, chicken.lane, share, is_lit, seconds)
+  }
+}
+
+fn draw_runner(
+  brush: Brush,
+  stage: Stage,
+  word: Word,
+  lane: Int,
+  share: F64,
+  is_lit: Bool,
+  seconds: F64,
+) {
+  (x, y) = runner_place(stage, lane, share)
+  brush.at(x, y, () => {
+    if is_lit { brush.glow(10.0, -26.0, 90.0, "255 240 150", 0.9) }
+    draw_pennant(brush, word, is_lit)
+    draw_hen(brush, owner_of(word), if is_lit { :flapping } else { :running }, seconds + F64(lane))
+  }, opacity: (1.0 - share) * 16.0)
+}
