@@ -8,7 +8,7 @@ pub fn magnanimous_day() -> Day {
 // Lets out the chicken that has this word, by saying that all the others have been met.
 pub fn let_out(edit day: Day, word: Word) {
   others = chicken_words.filter(other => other != word)
-  expect day.yard.release(Errand { word }, day.quest, others, edit day.rng)
+  expect day.yard.release(Errand { word: "a{word}", typed: 1 }, day.quest, others, edit day.rng)
 }
 
 // Plays a script such as "mag(goose)nan", where a bracket opens a chase for the word that follows.

@@ -45,8 +45,7 @@ pub fn Yard.release(edit self, active: Errand, quest: Quest, met: [Word], edit r
   }
 
   lane = @free_lane() else return false
-  openings = active.openings()
-  near = openings[..min(openings.size, letters_of_notice)]
+  near = near_letters(active)
   fitting = chicken_words.filter(word => {
     near.has(word[0]) and not @has_initial(word[0]) and quest.suits(word) and not met.has(word)
   })
@@ -55,6 +54,13 @@ pub fn Yard.release(edit self, active: Errand, quest: Quest, met: [Word], edit r
 
   @chickens.push(Chicken { word: fitting[rng.below(fitting.size)], lane })
   true
+}
+
+// A word's first letter is passed over, or one hen would lead to another with the same initial, and
+// the player would have nothing but that letter to remember them by.
+fn near_letters(active: Errand) -> [u8] {
+  openings = active.openings()
+  openings[(if active.typed == 0 { 1 } else { 0 })..min(openings.size, letters_of_notice)]
 }
 
 fn Yard.free_lane(self) -> Int? {

@@ -13,14 +13,15 @@ test "chickens match the letters ahead, but not those behind or the last" (seed:
   expect initials(yard) == "kl".bytes
 }
 
-test "chickens fill every lane, match the next five letters and suit the quest" (seed: Int) {
-  yard = release_all(Errand { word: "swashbuckling" }, :dragon, seed)
+test "chickens fill every lane, match the next few letters and suit the quest" (seed: Int) {
+  yard = release_all(Errand { word: "adventurous" }, :dragon, seed)
   expect yard.chickens.map(chicken => chicken.lane) == [0, 1, 2]
-  expect yard.chickens.all(chicken => "swah".has(chicken.initial()) and chicken.word.size >= 8)
+  expect yard.chickens.all(chicken => "dven".has(chicken.initial()) and chicken.word.size >= 8)
 }
 
 test "a word that has been met doesn't come again" (seed: Int) {
-  yard = release_all(Errand { word: "zoo" }, :troll, seed, met: ["zest", "zigzag", "zipper"])
+  yard =
+    release_all(Errand { word: "adze", typed: 2 }, :troll, seed, met: ["zest", "zigzag", "zipper"])
   expect yard.chickens.any(chicken => chicken.word == "zither")
 }
 
