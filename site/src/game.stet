@@ -1,4 +1,5 @@
 // What the page knows, and the ways in which that changes.
+import ./art/motion { Motion }
 import ./rules/day { Day }
 import ./rules/quests { Quest }
 
@@ -9,21 +10,23 @@ pub type Screen = title | playing
 
 pub var screen = Screen.title
 pub var today = Day(:troll, 0)
-pub var seconds = 0.0
+pub var motion = Motion {}
 
 pub fn begin(quest: Quest) {
   @today = Day(quest, Random.below(1_000_000_000))
+  @motion = Motion { seconds: @motion.seconds }
   @screen = :playing
 }
 
 pub fn type_letter(letter: u8) {
   if @screen != :playing { return }
-  _ = @today.type_letter(letter)
+  outcome = @today.type_letter(letter)
+  @motion.show_letter(outcome, @today)
 }
 
 pub fn chase() {
   if @screen != :playing { return }
-  _ = @today.chase()
+  if @today.chase() { @motion.show_new_word() }
 }
 
 pub fn ask_bard() {
@@ -33,7 +36,7 @@ pub fn ask_bard() {
 
 pub fn pass_time(elapsed_ms: Int) {
   ms = elapsed_ms.clamp(0, longest_frame_ms)
-  @seconds += F64(ms) / 1000.0
+  @motion.advance(F64(ms) / 1000.0, @today)
   if @screen != :playing { return }
   @today.pass_time(ms)
   if @today.is_over() { @screen = :title }

@@ -44,7 +44,7 @@ fn paint(canvas: HTMLCanvasElement, brush: Brush) {
   brush.at(
     0.0,
     0.0,
-    () => draw_scene(brush, stage, game.today, game.seconds),
+    () => draw_scene(brush, stage, game.today, game.motion),
     scale: stage.scale * sharpness,
   )
 }
