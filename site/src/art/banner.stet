@@ -16,7 +16,9 @@ const most_cards = 10
 
 pub fn banner_y(stage: Stage) -> F64 { stage.horizon() * 0.5 + 28.0 }
 
-fn tile_width(stage: Stage, count: Int) -> F64 { min(54.0, (stage.width - 52.0) / F64(count)) }
+fn tile_width(stage: Stage, count: Int) -> F64 {
+  min(48.0, min(stage.width - 52.0, 680.0) / F64(count))
+}
 
 // The middle of one tile of `count`, measured from the middle of the banner.
 pub fn tile_place(stage: Stage, at: Int, count: Int) -> (F64, F64) {
@@ -77,7 +79,7 @@ fn draw_tile(brush: Brush, tile: Tile, width: F64, color: Str, is_next: Bool) {
     brush.box(left, top, inner, tile_height, 8.0, hidden_tile)
   }
 
-  size = min(width * 0.92, 44.0)
+  size = min(width * 0.92, 42.0)
   match tile.letter {
     some(letter) =>
       brush.write("{Char(letter)}", 0.0, 1.0, size, if tile.is_typed { "white" } else { ink })

@@ -54,11 +54,11 @@ fn draw_peaks(brush: Brush, stage: Stage) {
 fn draw_village(brush: Brush, stage: Stage, country: Country, seconds: F64) {
   ground = stage.horizon() + 40.0
   spread = min(stage.width / 1100.0, 1.2)
-  for (x, y) in [(22.0, 0.0), (205.0, -12.0), (455.0, -6.0), (490.0, 4.0), (700.0, 2.0)] {
+  for (x, y) in [(22.0, 0.0), (205.0, -12.0), (690.0, 0.0), (728.0, 6.0)] {
     brush.at(x * spread, ground + y, () => draw_tree(brush, country))
   }
 
-  brush.at(385.0 * spread, ground - 10.0, () => draw_windmill(brush, seconds))
+  brush.at(345.0 * spread, ground - 10.0, () => draw_windmill(brush, seconds))
   for (x, y, roof) in [(150.0, -4.0, "#c99a4e"), (85.0, 8.0, "#c4573f"), (270.0, 6.0, "#a9694a")] {
     brush.at(x * spread, ground + y, () => draw_cottage(brush, roof))
   }

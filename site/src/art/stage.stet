@@ -18,5 +18,5 @@ pub fn Stage.horizon(self) -> F64 { @height - 290.0 }
 
 pub fn Stage.road(self) -> F64 { @height - 196.0 }
 
-// The foe waits here, on the slope beyond the road.
-pub fn Stage.lair(self) -> (F64, F64) { (@width * 0.88 - 20.0, @height - 238.0) }
+// The foe waits here, further down the road.
+pub fn Stage.lair(self) -> (F64, F64) { (@width * 0.88 - 20.0, @road() + 8.0) }
