@@ -26,3 +26,18 @@ main {
 }
 
 .stage { position: relative; overflow: hidden; container-type: size; }
+
+button:not(.link, .plain) {
+  min-height: 42px;
+  font-size: 15px;
+  font-weight: bold;
+  color: var(--ink);
+  background: white;
+  border: 2px solid var(--ink);
+  box-shadow: 0 3px 0 var(--ink);
+
+  &:hover { background: var(--gold); }
+  &:active { translate: 0 2px; box-shadow: 0 1px 0 var(--ink); }
+  &.primary { color: white; background: var(--crimson); }
+  &.primary:hover { background: #a52d1f; }
+}

@@ -1,13 +1,15 @@
 import ./game
 import ./hud { Hud }
 import ./picture { Picture }
+import ./recital { Recital }
 import ./rules/quests { Quest }
 
 view Page() {
-  <main on.keydown={press(event)}>
+  <main class="light" on.keydown={press(event)}>
     <div class="stage">
       <Picture/>
       if game.screen == :playing { <Hud/> }
+      if game.screen == :recital { <Recital/> }
     </div>
     <footer>
       if game.screen == :title {

@@ -6,7 +6,10 @@ import ./rules/quests { Quest }
 // A frame that comes later than this counts as no longer, so a hiccup doesn't eat the daylight.
 const longest_frame_ms = 250
 
-pub type Screen = title | playing
+// Keys do nothing at dusk, so that someone who's still typing doesn't press a button by mistake.
+const dusk_time = 3s
+
+pub type Screen = title | playing | dusk | recital
 
 pub var screen = Screen.title
 pub var today = Day(:troll, 0)
@@ -18,10 +21,17 @@ pub fn begin(quest: Quest) {
   @screen = :playing
 }
 
+pub fn go_home() {
+  @today = Day(@today.quest, 0)
+  @motion = Motion { seconds: @motion.seconds }
+  @screen = :title
+}
+
 pub fn type_letter(letter: u8) {
   if @screen != :playing { return }
   outcome = @today.type_letter(letter)
   @motion.show_letter(outcome, @today)
+  end_if_over()
 }
 
 pub fn chase() {
@@ -39,5 +49,16 @@ pub fn pass_time(elapsed_ms: Int) {
   @motion.advance(F64(ms) / 1000.0, @today)
   if @screen != :playing { return }
   @today.pass_time(ms)
-  if @today.is_over() { @screen = :title }
+  end_if_over()
+}
+
+fn end_if_over() {
+  if @today.is_over() { @screen = :dusk }
+}
+
+task call_the_bard {
+  run while @screen == :dusk
+
+  await sleep(dusk_time)
+  @screen = :recital
 }

@@ -124,3 +124,19 @@ fn draw_offer(brush: Brush, word: Str, depth: Int) {
   brush.write("Space", left + 48.0, 1.0, 17.0, ink)
   brush.write(offer, 42.0, 1.0, 19.0, parchment)
 }
+
+// Takes the banner's place when the day is over.
+pub fn draw_last_word(brush: Brush, stage: Stage, day: Day) {
+  shout = if day.is_won() { "{day.heroic_word.upper_ascii()}!" } else { "Sunset!" }
+  size = 64.0 * min(1.0, (stage.width - 110.0) / brush.width_of(shout, 64.0))
+  width = brush.width_of(shout, size) + 60.0
+  brush.card(
+    -width / 2.0,
+    -size * 0.9,
+    width,
+    size * 1.8,
+    20.0,
+    if day.is_won() { gold } else { parchment },
+  )
+  brush.write(shout, 0.0, size * 0.06, size, ink)
+}

@@ -22,6 +22,7 @@ pub data Motion {
   // These jump to 1 and die away. The banner shakes at a stumble, and drops in for each word.
   shake: F64 = 0.0,
   drop: F64 = 0.0,
+  seconds_since_day: F64 = 0.0,
 }
 
 // The hero faces the foe on the right, and turns away for a chicken.
@@ -30,6 +31,12 @@ pub fn facing(day: Day) -> F64 {
 }
 
 pub fn Motion.is_running(self) -> Bool { (@travel_goal - @travel).abs() > 6.0 }
+
+// Eases from 0 to 1, between these two numbers of seconds after the end of the day.
+pub fn Motion.dusk(self, from: F64, to: F64) -> F64 {
+  share = ((@seconds_since_day - from) / (to - from)).clamp(0.0, 1.0)
+  share * share * (3.0 - 2.0 * share)
+}
 
 pub fn Motion.show_letter(edit self, outcome: Outcome, day: Day) {
   match outcome {
@@ -51,6 +58,7 @@ pub fn Motion.show_new_word(edit self) {
 
 pub fn Motion.advance(edit self, seconds: F64, day: Day) {
   @seconds += seconds
+  if day.is_over() { @seconds_since_day += seconds }
   @travel = approach(@travel, @travel_goal, 5.0, seconds)
   @shake = approach(@shake, 0.0, 9.0, seconds)
   @drop = approach(@drop, 0.0, 12.0, seconds)

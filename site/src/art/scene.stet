@@ -1,26 +1,51 @@
 // Puts the drawings together, from back to front.
 import ../rules/day { Day }
 import ../rules/taunts { taunt }
-import ./banner { banner_y, draw_banner }
-import ./brush { Brush }
+import ./banner { banner_y, draw_banner, draw_last_word }
+import ./brush { Brush, mix }
+import ./camp { draw_camp }
 import ./foes { Mood, draw_foe, draw_speech }
 import ./land { draw_land }
 import ./meadow { draw_runners }
 import ./motion { Motion }
 import ./road { draw_chase, draw_payout, hero_x }
-import ./sky { cast_light, draw_sky }
+import ./sky { cast_light, draw_sky, nightfall }
 import ./stage { Stage }
 
 pub fn draw_scene(brush: Brush, stage: Stage, day: Day, motion: Motion) {
-  hour = 1.0 - F64(day.ms_left) / F64(day.quest.daylight_ms)
+  // However early the day is won, the sun hurries down for the bard.
+  hour = mix(1.0 - F64(day.ms_left) / F64(day.quest.daylight_ms), nightfall, motion.dusk(0.3, 2.6))
   draw_sky(brush, stage, hour, motion.seconds)
   draw_land(brush, stage, day.quest, motion.travel, motion.seconds)
-  (x, y) = stage.lair()
-  mood = if day.errands.depth() == 0 { Mood.fierce } else { Mood.bored }
-  brush.at(x, y, () => draw_foe(brush, day.quest, mood, motion.seconds))
-  brush.at(hero_x(stage, motion), stage.road(), () => draw_chase(brush, stage, day, motion))
+  draw_waiting_foe(brush, stage, day, motion)
+  brush.at(hero_x(stage, motion), stage.road(), () => {
+    draw_chase(brush, stage, day, motion)
+  }, opacity: 1.0 - motion.dusk(2.0, 2.5))
+
   cast_light(brush, stage, hour)
-  if not day.is_over() { draw_words(brush, stage, day, motion) }
+  if day.is_over() {
+    draw_evening(brush, stage, day, motion)
+  } else {
+    draw_words(brush, stage, day, motion)
+  }
+}
+
+fn draw_waiting_foe(brush: Brush, stage: Stage, day: Day, motion: Motion) {
+  (x, y) = stage.lair()
+  fall = if day.is_won() { motion.dusk(0.2, 0.8) } else { 0.0 }
+  brush.at(
+    x - 70.0 * fall,
+    y - 34.0 * fall,
+    () => { draw_foe(brush, day.quest, mood_of(day), motion.seconds) },
+    turn: 1.5 * fall,
+    opacity: 1.0 - motion.dusk(2.0, 2.5),
+  )
+}
+
+fn mood_of(day: Day) -> Mood {
+  if day.is_won() { return :toppled }
+  if day.is_over() { return :asleep }
+  if day.errands.depth() == 0 { :fierce } else { :bored }
 }
 
 // Words are drawn after the light, so that they're as easy to read at dusk as at noon.
@@ -37,4 +62,17 @@ fn draw_words(brush: Brush, stage: Stage, day: Day, motion: Motion) {
   // A resumed word comes down from the pile, and a new one comes up from the meadow.
   y = banner_y(stage) + motion.drop * (if day.is_from_memory { -26.0 } else { 26.0 })
   brush.at(x, y, () => draw_banner(brush, stage, day, motion.seconds))
+}
+
+fn draw_evening(brush: Brush, stage: Stage, day: Day, motion: Motion) {
+  brush.at(
+    stage.middle(),
+    banner_y(stage),
+    () => { draw_last_word(brush, stage, day) },
+    scale: mix(0.7, 1.0, motion.dusk(0.0, 0.3)),
+    turn: -0.04,
+    opacity: 1.0 - motion.dusk(2.2, 2.7),
+  )
+  (x, y) = stage.campfire()
+  brush.at(x, y, () => draw_camp(brush, day, motion.seconds), opacity: motion.dusk(2.3, 3.0))
 }

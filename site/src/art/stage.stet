@@ -20,3 +20,8 @@ pub fn Stage.road(self) -> F64 { @height - 196.0 }
 
 // The foe waits here, further down the road.
 pub fn Stage.lair(self) -> (F64, F64) { (@width * 0.88 - 20.0, @road() + 8.0) }
+
+// The ballad covers the left of a wide stage, and the top of a tall one.
+pub fn Stage.campfire(self) -> (F64, F64) {
+  (if @width > @height * 1.25 { @width * 0.76 } else { @middle() }, @height - 96.0)
+}

@@ -57,7 +57,7 @@ fn about_chase(word: Word, suspended: Errand, depth: Int, turn: Int) -> Couplet 
       "along hurtled {hen}, the {owner}’s best hen.",
     )
     2 => (
-      "Now {said} was as far as that word ever got,",
+      "Well, {said} was as far as our hero had got,",
       "when the {owner}’s own {hen} went by at a trot.",
     )
     3 => (

@@ -214,3 +214,7 @@ pub fn Day.chased_words(self) -> List<Word> {
 pub fn Day.caught_words(self) -> List<Word> {
   @deeds.filter_map(deed => if deed is :caught(word, _, _) { some(word) } else { none })
 }
+
+pub fn Day.deepest_catch(self) -> Int? {
+  @deeds.filter_map(deed => if deed is :caught(_, _, depth) { some(depth) } else { none }).max()
+}

@@ -1,0 +1,45 @@
+.recital {
+  position: absolute;
+  inset: 20px auto 20px 3%;
+  display: grid;
+  grid-template: auto minmax(0, 1fr) auto / minmax(0, 1fr);
+  width: 50%;
+  overflow: hidden;
+  font-size: clamp(14px, 1.25cqw, 22px);
+  background: var(--parchment);
+  border: 3px solid var(--ink);
+  border-radius: 20px;
+  box-shadow: 0 10px 40px #0007;
+  animation: rise 500ms ease-out;
+}
+
+header { padding: 1.1em 1.5em 0.9em; border-bottom: 2px solid #e9d9b4; }
+h1 { margin: 0 0 0.3em; font-size: 1.8em; font-weight: bold; line-height: 1.15; }
+
+.tally { display: flex; flex-wrap: wrap; gap: 0.3em 1.1em; align-items: center; margin: 0; padding: 0; list-style: none; }
+.tally li { margin: 0; }
+.basket { display: flex; gap: 0.3em; align-items: center; padding: 0.15em 0.7em; font-weight: bold; background: var(--gold); border-radius: 1em; }
+
+/* A reversed column stays scrolled to its end as verses arrive, unless the reader has scrolled away. */
+.scroll { display: flex; flex-direction: column-reverse; padding: 1em 1.5em; overflow-y: auto; outline-offset: -3px; }
+.scroll > div { margin-bottom: auto; }
+
+.utterance { margin: 0 0 0.8em; font-size: 1.3em; font-weight: bold; line-height: 1.35; overflow-wrap: anywhere; }
+
+.verse { margin-block: 0 0.75em; padding-inline-start: 0.7em; font-style: italic; line-height: 1.4; border-inline-start: 4px solid; animation: rise 500ms ease-out; }
+.verse span { display: block; padding-inline-start: 1em; text-indent: -1em; }
+
+footer { display: flex; flex-wrap: wrap; gap: 0.6em; padding: 0.8em 1.5em; background: #f6e8c6; }
+
+@keyframes rise { from { opacity: 0; translate: 0 12px; } }
+
+/* This is the shape at which Stage.campfire moves to the middle. */
+@container (aspect-ratio <= 1.25) {
+  .recital { inset: 10px 10px min(28cqh, 42cqw); width: auto; font-size: clamp(14px, 2.2cqw, 20px); }
+  header, .scroll, footer { padding-inline: 1em; }
+  h1 { font-size: 1.5em; }
+}
+
+@media (prefers-reduced-motion: reduce) {
+  .recital, .verse { animation: none; }
+}

@@ -1,0 +1,58 @@
+import test_tabs { css, wait }
+import ./player { active_word, chase_next, start, text_of, type_keys }
+
+with test_tabs
+
+test "a day that's won ends with its figures, and a ballad of its digressions" {
+  tab = start()
+  heroic = chase_next(tab)
+  outer = chase_next(tab)
+  inner = active_word(tab)
+  type_keys(tab, inner + outer.rest + heroic.rest)
+  wait(4s)
+
+  eggs = 3 * inner.size + 2 * (outer.typed + outer.rest).size + (heroic.typed + heroic.rest).size
+  said = "{heroic.typed}({outer.typed}({inner}){outer.rest}){heroic.rest}!"
+  expect text_of(tab, "h1") == "The Troll is vanquished"
+  expect text_of(tab, ".tally li") == "{eggs} eggs | 2 hens caught | Deepest catch ×3"
+  expect text_of(tab, ".utterance") == said
+
+  expect tab.count(css(".verse")) == 1
+  wait(2s)
+  expect tab.count(css(".verse")) == 2
+  tab.click("Show the whole ballad")
+  wait(6s)
+  verses = tab.texts(css(".verse"))
+  expect verses.size == 6
+  expect verses[1].starts_with("“{heroic.typed}—”") and verses[2].starts_with("At “{outer.typed}—”")
+
+  tab.click("Copy")
+  copied = tab.copied() else ""
+  expect copied.starts_with("{said}\n\nCome hear") and copied.ends_with("politely, fell.")
+}
+
+test "at sunset the fox gets the eggs, and late keys do nothing" {
+  tab = start()
+  heroic = chase_next(tab)
+  chicken = active_word(tab)
+  type_keys(tab, chicken)
+  wait(61s)
+  type_keys(tab, heroic.rest)
+  tab.press("space")
+  wait(3s)
+  expect text_of(tab, "h1") == "The sun set first"
+  expect text_of(tab, ".basket") == "{2 * chicken.size} eggs lost to the fox"
+  expect text_of(tab, ".utterance") == "{heroic.typed}({chicken})—"
+}
+
+test "Enter plays the same quest again, from scratch" {
+  tab = start("The Wizard")
+  type_keys(tab, active_word(tab))
+  wait(4s)
+  expect text_of(tab, ".tally li").ends_with("0 hens caught")
+  tab.press("enter")
+  expect text_of(tab, ".chip") == "0 eggs | 75 s"
+  word = active_word(tab)
+  type_keys(tab, word[..1])
+  expect active_word(tab) == word[..1].upper_ascii() + word[1..]
+}
