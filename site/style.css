@@ -41,3 +41,5 @@ button:not(.link, .plain) {
   &.primary { color: white; background: var(--crimson); }
   &.primary:hover { background: #a52d1f; }
 }
+
+kbd { padding: 0.05em 0.55em; font: inherit; font-weight: bold; color: var(--ink); background: var(--gold); border: 0; border-radius: 1em; }

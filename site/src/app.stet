@@ -2,22 +2,19 @@ import ./game
 import ./hud { Hud }
 import ./picture { Picture }
 import ./recital { Recital }
-import ./rules/quests { Quest }
+import ./title { QuestMenu, Title }
 
 view Page() {
   <main class="light" on.keydown={press(event)}>
     <div class="stage">
       <Picture/>
-      if game.screen == :playing { <Hud/> }
-      if game.screen == :recital { <Recital/> }
-    </div>
-    <footer>
-      if game.screen == :title {
-        for quest in Quest.all {
-          <button on.click={game.begin(quest)}>"The {quest.foe}"</button>
-        }
+      match game.screen {
+        :title => <Title/>
+        :playing | :dusk => <Hud/>
+        :recital => <Recital/>
       }
-    </footer>
+    </div>
+    if game.screen == :title { <QuestMenu/> }
   </main>
 }
 

@@ -15,6 +15,11 @@ pub var screen = Screen.title
 pub var today = Day(:troll, 0)
 pub var motion = Motion {}
 
+// Shows a quest's foe and country behind the title.
+pub fn preview(quest: Quest) {
+  if @screen == :title and quest != @today.quest { @today = Day(quest, 0) }
+}
+
 pub fn begin(quest: Quest) {
   @today = Day(quest, Random.below(1_000_000_000))
   @motion = Motion { seconds: @motion.seconds }

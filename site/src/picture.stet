@@ -1,7 +1,7 @@
 // The canvas, and the loop that moves the game on and draws it.
 import browser
 import ./art/brush { Brush }
-import ./art/scene { draw_scene }
+import ./art/scene { draw_scene, draw_title_scene }
 import ./art/stage { Stage }
 import ./game
 
@@ -41,10 +41,12 @@ fn paint(canvas: HTMLCanvasElement, brush: Brush) {
   }
 
   stage = Stage(width, height)
-  brush.at(
-    0.0,
-    0.0,
-    () => draw_scene(brush, stage, game.today, game.motion),
-    scale: stage.scale * sharpness,
-  )
+  brush.at(0.0, 0.0, () => draw(brush, stage), scale: stage.scale * sharpness)
+}
+
+fn draw(brush: Brush, stage: Stage) {
+  match game.screen {
+    :title => draw_title_scene(brush, stage, game.today, game.motion)
+    else => draw_scene(brush, stage, game.today, game.motion)
+  }
 }

@@ -2,7 +2,7 @@
 import ../rules/day { Day }
 import ../rules/errands { Word }
 import ../rules/villagers { owner_of }
-import ./brush { Brush, mix }
+import ./brush { Brush, mix, wrap }
 import ./hen { draw_hen, draw_pennant }
 import ./stage { Stage }
 
@@ -19,6 +19,15 @@ pub fn draw_runners(brush: Brush, stage: Stage, day: Day, seconds: F64) {
     share = F64(chicken.run_ms) / F64(day.quest.crossing_ms)
     is_lit = day.chicken_in_reach() == chicken
     draw_runner(brush, stage, chicken.word, chicken.lane, share, is_lit, seconds)
+  }
+}
+
+// The title's own hens, who run round and round.
+pub fn draw_parade(brush: Brush, stage: Stage, seconds: F64) {
+  parade: List<Word> = ["goose", "scone", "noodle"]
+  for lane, word in parade {
+    share = wrap(seconds / 14.0 + 0.62 - 0.24 * F64(lane), 1.0)
+    draw_runner(brush, stage, word, lane, share, false, seconds)
   }
 }
 

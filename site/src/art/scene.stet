@@ -6,13 +6,27 @@ import ./brush { Brush, mix }
 import ./camp { draw_camp }
 import ./foes { Mood, draw_foe, draw_speech }
 import ./land { draw_land }
-import ./meadow { draw_runners }
+import ./meadow { draw_parade, draw_runners }
 import ./motion { Motion }
 import ./road { draw_chase, draw_payout, hero_x }
 import ./sky { cast_light, draw_sky, nightfall }
 import ./stage { Stage }
 
+pub fn draw_title_scene(brush: Brush, stage: Stage, day: Day, motion: Motion) {
+  draw_world(brush, stage, day, motion)
+  draw_parade(brush, stage, motion.seconds)
+}
+
 pub fn draw_scene(brush: Brush, stage: Stage, day: Day, motion: Motion) {
+  draw_world(brush, stage, day, motion)
+  if day.is_over() {
+    draw_evening(brush, stage, day, motion)
+  } else {
+    draw_words(brush, stage, day, motion)
+  }
+}
+
+fn draw_world(brush: Brush, stage: Stage, day: Day, motion: Motion) {
   // However early the day is won, the sun hurries down for the bard.
   hour = mix(1.0 - F64(day.ms_left) / F64(day.quest.daylight_ms), nightfall, motion.dusk(0.3, 2.6))
   draw_sky(brush, stage, hour, motion.seconds)
@@ -23,11 +37,6 @@ pub fn draw_scene(brush: Brush, stage: Stage, day: Day, motion: Motion) {
   }, opacity: 1.0 - motion.dusk(2.0, 2.5))
 
   cast_light(brush, stage, hour)
-  if day.is_over() {
-    draw_evening(brush, stage, day, motion)
-  } else {
-    draw_words(brush, stage, day, motion)
-  }
 }
 
 fn draw_waiting_foe(brush: Brush, stage: Stage, day: Day, motion: Motion) {

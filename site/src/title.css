@@ -1,0 +1,50 @@
+.title {
+  position: absolute;
+  inset: 2.5cqh 12px auto;
+  display: grid;
+  gap: 0.7em;
+  justify-items: center;
+  font-size: clamp(12px, min(2.35cqh, 3.45cqw), 26px);
+}
+
+h1 {
+  margin: 0;
+  font-size: 3.7em;
+  font-weight: bold;
+  line-height: 1.05;
+  color: var(--gold);
+  text-align: center;
+  text-shadow: 0 0.09em 0 var(--ink);
+  rotate: -1.5deg;
+  paint-order: stroke fill;
+  -webkit-text-stroke: 0.13em var(--ink);
+}
+
+h1 small { font: inherit; font-style: italic; color: var(--parchment); }
+
+.how { padding: 0.7em 1.4em 0.9em; background: var(--parchment); border: 3px solid var(--ink); border-radius: 18px; box-shadow: 0 7px 0 #35231f40; }
+.example { margin: 0 0 0.3em; font-size: 1.7em; font-weight: bold; line-height: 1.3; text-align: center; }
+ol { margin: 0; padding-inline-start: 1.5em; line-height: 1.5; }
+li { margin: 0; }
+li::marker { font-weight: bold; color: var(--crimson); }
+
+@container (width < 620px) {
+  h1 { font-size: 3.1em; }
+  h1 small { display: block; font-size: 0.7em; }
+  .how { padding-inline: 0.9em; }
+  .example { font-size: 1.4em; }
+  ol { line-height: 1.35; }
+}
+
+nav { display: grid; grid-template-columns: repeat(3, minmax(0, 21rem)); gap: 14px; justify-content: center; padding: 14px; }
+nav button { display: grid; gap: 2px; height: auto; padding: 10px 14px; justify-items: center; white-space: normal; background: var(--parchment); outline-color: white; }
+nav button.chosen { background: var(--gold); }
+nav strong { font-size: 20px; }
+nav small { font-size: 14px; font-weight: normal; color: var(--ink); }
+
+@media (width < 620px) {
+  nav { grid-template-columns: minmax(0, 1fr); gap: 8px; padding: 10px; }
+  nav button { gap: 0; padding-block: 4px; }
+  nav strong { font-size: 16px; }
+  nav small { font-size: 12px; }
+}

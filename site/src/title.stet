@@ -1,0 +1,52 @@
+// The first screen: how to play, and the quests to choose from.
+import ./art/hues { hue_at }
+import ./game
+import ./rules/quests { Quest }
+
+pub view Title() {
+  <div class="title">
+    <h1><small>"But First,"</small>" the Chickens"</h1>
+    <div class="how">
+      <p class="example">
+        for at, (text, depth) in example key at {
+          <span style.color={hue_at(depth).color}>{text}</span>
+        }
+      </p>
+      <ol>
+        <li>"Type one heroic word before sunset."</li>
+        <li>"Just typed a hen’s first letter? "<kbd>"Space"</kbd>" chases her word instead."</li>
+        <li>"Hens interrupt hens. The deeper you go, the more eggs you earn."</li>
+        <li>"Then finish every word you dropped, latest first, "<em>"from memory"</em>"."</li>
+      </ol>
+    </div>
+  </div>
+}
+
+const example: List<(Text, Int)> = [
+  ("mag", 0), ("(goos", 1), ("(scone)", 2), ("e)", 1), ("nificent!", 0),
+]
+
+table blurb(quest: Quest) -> Str {
+  :troll  => "Short words, unhurried hens"
+  :wizard => "Longer words, brisker hens"
+  :dragon => "Mist hides what you’ve typed"
+}
+
+pub view QuestMenu() {
+  <nav aria-label="Quests">
+    for quest in Quest.all {
+      <button
+        aria-label="The {quest.foe}"
+        aria-describedby="about-{quest.name}"
+        class.chosen={quest == game.today.quest}
+        autofocus={quest == game.today.quest}
+        on.focus={game.preview(quest)}
+        on.pointermove={game.preview(quest)}
+        on.click={game.begin(quest)}
+      >
+        <strong>"Face the {quest.foe}"</strong>
+        <span id="about-{quest.name}"><small>{blurb(quest)}</small></span>
+      </button>
+    }
+  </nav>
+}
