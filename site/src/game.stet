@@ -1,7 +1,9 @@
 // What the page knows, and the ways in which that changes.
+import storage
 import ./art/motion { Motion }
 import ./rules/day { Day }
 import ./rules/quests { Quest }
+import ./rules/records { Records, score }
 
 // A frame that comes later than this counts as no longer, so a hiccup doesn't eat the daylight.
 const longest_frame_ms = 250
@@ -14,6 +16,10 @@ pub type Screen = title | playing | dusk | recital
 pub var screen = Screen.title
 pub var today = Day(:troll, 0)
 pub var motion = Motion {}
+pub var is_new_best = false
+
+live saved_records = storage.slot("records", Records {})
+pub live records = @saved_records.value
 
 // Shows a quest's foe and country behind the title.
 pub fn preview(quest: Quest) {
@@ -58,7 +64,10 @@ pub fn pass_time(elapsed_ms: Int) {
 }
 
 fn end_if_over() {
-  if @today.is_over() { @screen = :dusk }
+  if not @today.is_over() { return }
+  @screen = :dusk
+  (quest, eggs) = (@today.quest, score(@today))
+  @is_new_best = eggs > 0 and @saved_records.change(it => it.add(quest, eggs))
 }
 
 task call_the_bard {

@@ -3,7 +3,10 @@ import test_tabs { BrowserTab, css, open_tab, wait }
 
 pub fn start(quest: Str = "The Troll") -> BrowserTab {
   tab = open_tab("/")
+
+  // Chromium paints every frame of a wait, so these keep the frames few and small.
   tab.set_frame_rate(5)
+  tab.resize(900, 560)
   tab.click(quest)
   tab
 }

@@ -20,6 +20,8 @@ h1 { margin: 0 0 0.3em; font-size: 1.8em; font-weight: bold; line-height: 1.15; 
 .tally li { margin: 0; }
 .basket { display: flex; gap: 0.3em; align-items: center; padding: 0.15em 0.7em; font-weight: bold; background: var(--gold); border-radius: 1em; }
 
+.standing { margin: 0.5em 0 0; font-size: 0.92em; color: var(--faded); }
+
 /* A reversed column stays scrolled to its end as verses arrive, unless the reader has scrolled away. */
 .scroll { display: flex; flex-direction: column-reverse; padding: 1em 1.5em; overflow-y: auto; outline-offset: -3px; }
 .scroll > div { margin-bottom: auto; }

@@ -4,7 +4,9 @@ import ./art/hues { hue_at }
 import ./game
 import ./rules/ballad { Couplet, compose }
 import ./rules/day { multiplier }
+import ./rules/records { next_star, score, stars }
 import ./rules/utterance { in_one_breath, utterance }
+import ./rating { Stars }
 
 const couplet_time = 2600ms
 
@@ -55,7 +57,9 @@ view Verdict() {
 
   <header>
     if @today.is_won() {
-      <h1>"The {@today.quest.foe} is vanquished"</h1>
+      <h1>
+        "The {@today.quest.foe} is vanquished "<Stars count={stars(@today.quest, score(@today))}/>
+      </h1>
     } else {
       <h1>"The sun set first"</h1>
     }
@@ -67,7 +71,17 @@ view Verdict() {
       <li>"{@today.caught_words().size.with_noun("hen", "hens")} caught"</li>
       if @today.deepest_catch() is some(depth) { <li>"Deepest catch ×{multiplier(depth)}"</li> }
     </ul>
+    <p class="standing">{standing()}</p>
   </header>
+}
+
+fn standing() -> Text {
+  if not game.today.is_won() { return "Eggs only count once the heroic word is finished." }
+  quest = game.today.quest
+  best = max(game.records.best(quest), score(game.today))
+  record = if game.is_new_best { "A new best!" } else { "Your best is {best}." }
+  goal = next_star(quest, best) else return record
+  "{record} The next star takes {goal} eggs."
 }
 
 view Verse(couplet: Couplet) {

@@ -4,6 +4,7 @@ import ./player { active_word, chase_next, start, text_of, type_keys }
 with test_tabs
 
 test "a day that's won ends with its figures, and a ballad of its digressions" {
+  set_time_limit(2m)
   tab = start()
   heroic = chase_next(tab)
   outer = chase_next(tab)
@@ -32,6 +33,7 @@ test "a day that's won ends with its figures, and a ballad of its digressions" {
 }
 
 test "at sunset the fox gets the eggs, and late keys do nothing" {
+  set_time_limit(2m)
   tab = start()
   heroic = chase_next(tab)
   chicken = active_word(tab)
@@ -43,6 +45,8 @@ test "at sunset the fox gets the eggs, and late keys do nothing" {
   expect text_of(tab, "h1") == "The sun set first"
   expect text_of(tab, ".basket") == "{2 * chicken.size} eggs lost to the fox"
   expect text_of(tab, ".utterance") == "{heroic.typed}({chicken})—"
+  tab.click("Quests")
+  expect text_of(tab, ".best") == "Not yet won | Not yet won | Not yet won"
 }
 
 test "Enter plays the same quest again, from scratch" {
@@ -55,4 +59,23 @@ test "Enter plays the same quest again, from scratch" {
   word = active_word(tab)
   type_keys(tab, word[..1])
   expect active_word(tab) == word[..1].upper_ascii() + word[1..]
+}
+
+test "the best basket outlasts a worse day and a reload, and belongs to its own quest" {
+  set_time_limit(2m)
+  tab = start("The Wizard")
+  heroic = chase_next(tab)
+  chicken = active_word(tab)
+  type_keys(tab, chicken + heroic.rest)
+  wait(4s)
+  best = 2 * chicken.size + (heroic.typed + heroic.rest).size
+  expect text_of(tab, ".standing") == "A new best! The next star takes 200 eggs."
+  expect tab.name_of(css(".stars")) == "1 of 3 stars"
+
+  tab.click("Play again")
+  type_keys(tab, active_word(tab))
+  wait(4s)
+  expect text_of(tab, ".standing") == "Your best is {best}. The next star takes 200 eggs."
+  tab.reload()
+  expect text_of(tab, ".best") == "Not yet won | Best: {best} eggs | Not yet won"
 }

@@ -37,10 +37,11 @@ li::marker { font-weight: bold; color: var(--crimson); }
 }
 
 nav { display: grid; grid-template-columns: repeat(3, minmax(0, 21rem)); gap: 14px; justify-content: center; padding: 14px; }
-nav button { display: grid; gap: 2px; height: auto; padding: 10px 14px; justify-items: center; white-space: normal; background: var(--parchment); outline-color: white; }
+nav button { display: grid; gap: 2px; height: auto; padding: 10px 14px; justify-items: center; white-space: normal; outline-color: white; }
 nav button.chosen { background: var(--gold); }
 nav strong { font-size: 20px; }
 nav small { font-size: 14px; font-weight: normal; color: var(--ink); }
+.best { display: flex; gap: 0.5em; align-items: center; justify-content: center; }
 
 @media (width < 620px) {
   nav { grid-template-columns: minmax(0, 1fr); gap: 8px; padding: 10px; }

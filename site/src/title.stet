@@ -2,6 +2,8 @@
 import ./art/hues { hue_at }
 import ./game
 import ./rules/quests { Quest }
+import ./rules/records { stars }
+import ./rating { Stars }
 
 pub view Title() {
   <div class="title">
@@ -45,8 +47,20 @@ pub view QuestMenu() {
         on.click={game.begin(quest)}
       >
         <strong>"Face the {quest.foe}"</strong>
-        <span id="about-{quest.name}"><small>{blurb(quest)}</small></span>
+        <span id="about-{quest.name}">
+          <small>{blurb(quest)}</small>
+          <Best quest={quest}/>
+        </span>
       </button>
     }
   </nav>
+}
+
+view Best(quest: Quest) {
+  live eggs = game.records.best(quest)
+
+  <small class="best">
+    <Stars count={stars(quest, @eggs)}/>
+    if @eggs > 0 { "Best: {@eggs} eggs" } else { "Not yet won" }
+  </small>
 }

@@ -25,3 +25,16 @@ test "the menu comes back to the quest that was last played" {
   tab.click("Quests")
   expect tab.is_focused("The Wizard")
 }
+
+test "the menu gives each quest its stars, and survives records that can't be read" {
+  tab = open_tab("/")
+  tab.store(:local, "records", `{"eggs": {"troll": 400, "dragon": 400}}`)
+  tab.reload()
+  names = Quest.all.map(quest => tab.name_of(css("#about-{quest.name} .stars")))
+  expect names == ["3 of 3 stars", "0 of 3 stars", "2 of 3 stars"]
+  expect tab.count(css(".earned")) == 5
+
+  tab.store(:local, "records", "scratched by hens")
+  tab.reload()
+  expect text_of(tab, ".best") == "Not yet won | Not yet won | Not yet won"
+}
