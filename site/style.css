@@ -27,7 +27,7 @@ main {
 
 .stage { position: relative; overflow: hidden; container-type: size; }
 
-button:not(.link, .plain) {
+button:where(:not(.link, .plain)) {
   min-height: 42px;
   font-size: 15px;
   font-weight: bold;
@@ -43,3 +43,6 @@ button:not(.link, .plain) {
 }
 
 kbd { padding: 0.05em 0.55em; font: inherit; font-weight: bold; color: var(--ink); background: var(--gold); border: 0; border-radius: 1em; }
+
+dialog { color: var(--ink); background: var(--parchment); border: 3px solid var(--ink); border-radius: 20px; }
+dialog::backdrop { background: #2b1d1a88; backdrop-filter: blur(12px); }

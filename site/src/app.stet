@@ -1,5 +1,7 @@
+import ./controls { Controls }
 import ./game
 import ./hud { Hud }
+import ./pause { Pause }
 import ./picture { Picture }
 import ./recital { Recital }
 import ./title { QuestMenu, Title }
@@ -10,17 +12,20 @@ view Page() {
       <Picture/>
       match game.screen {
         :title => <Title/>
-        :playing | :dusk => <Hud/>
+        :playing | :paused | :dusk => <Hud/>
         :recital => <Recital/>
       }
     </div>
     if game.screen == :title { <QuestMenu/> }
+    if game.screen is :playing | :paused { <Controls/> }
+    if game.screen == :paused { <Pause/> }
   </main>
 }
 
-type Command = letter(u8) | chase | ask_bard
+type Command = letter(u8) | chase | ask_bard | pause
 
 fn command_for(key: Str) -> Command? {
+  if key == "Escape" { return :pause }
   match key.lower_ascii().bytes {
     [' '] => :chase
     ['?'] => :ask_bard
@@ -40,5 +45,6 @@ fn press(event: KeyEvent) {
     :letter(letter) => game.type_letter(letter)
     :chase => game.chase()
     :ask_bard => game.ask_bard()
+    :pause => game.pause()
   }
 }

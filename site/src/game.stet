@@ -11,7 +11,7 @@ const longest_frame_ms = 250
 // Keys do nothing at dusk, so that someone who's still typing doesn't press a button by mistake.
 const dusk_time = 3s
 
-pub type Screen = title | playing | dusk | recital
+pub type Screen = title | playing | paused | dusk | recital
 
 pub var screen = Screen.title
 pub var today = Day(:troll, 0)
@@ -38,6 +38,21 @@ pub fn go_home() {
   @screen = :title
 }
 
+pub fn pause() {
+  if @screen == :playing { @screen = :paused }
+}
+
+pub fn resume() {
+  if @screen == :paused { @screen = :playing }
+}
+
+task pause_when_away {
+  loop {
+    await Window.wait_for(["blur", "visibilitychange"])
+    pause()
+  }
+}
+
 pub fn type_letter(letter: u8) {
   if @screen != :playing { return }
   outcome = @today.type_letter(letter)
@@ -56,6 +71,7 @@ pub fn ask_bard() {
 }
 
 pub fn pass_time(elapsed_ms: Int) {
+  if @screen == :paused { return }
   ms = elapsed_ms.clamp(0, longest_frame_ms)
   @motion.advance(F64(ms) / 1000.0, @today)
   if @screen != :playing { return }

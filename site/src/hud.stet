@@ -12,6 +12,9 @@ pub view Hud() {
       <Icon name={icons.sun}/>
       "{@seconds_left} s"
     </p>
+    <button class="icon" aria-label="Pause" title="Pause (Esc)" on.click={game.pause()}>
+      <Icon name={icons.pause}/>
+    </button>
   </header>
   if not game.today.is_won() { <Transcript/> }
 }

@@ -1,0 +1,13 @@
+footer { display: grid; grid-template-columns: minmax(0, 1fr) auto; gap: 8px 16px; align-items: center; padding: 8px 16px; }
+
+/* The height is fixed so that the picture doesn't jump when the advice changes. */
+.coach { display: grid; align-items: center; height: 44px; margin: 0; font-size: clamp(13px, 1.5vw, 18px); line-height: 1.3; color: var(--parchment); }
+.coach strong { color: #ffab8a; }
+
+.bard:disabled { opacity: 0.35; }
+
+@media (width < 620px) {
+  footer { gap: 6px 8px; padding: 6px 8px; }
+  footer .bard { padding-inline: 8px; font-size: 12px; }
+  .coach { height: 52px; }
+}

@@ -1,0 +1,31 @@
+// The bar under the picture during a day.
+import ./game
+import ./rules/advice { advice }
+import ./rules/day { reminder_ms }
+
+pub view Controls() {
+  <footer>
+    <Coach/>
+    <button class="bard" disabled={not game.today.can_ask_bard()} on.click={game.ask_bard()}>
+      <kbd aria-hidden="true">"?"</kbd>
+      "Ask the bard (−{reminder_ms / 1000} s)"
+    </button>
+  </footer>
+}
+
+view Coach() {
+  <p class="coach">
+    match advice(game.today) {
+      :begin => "Start typing. The sun waits for your first letter."
+      :hurry(letters) => <strong>
+        "Sunset is coming! {letters.with_noun("letter", "letters")} to go."
+      </strong>
+      :chase => <span>"A hen is in reach. "<kbd>"Space"</kbd>" chases her, or type on."</span>
+      :recall => "Carry on from memory, just where you stopped."
+      :start_afresh => "Type her word from its first letter, and remember the one you left."
+      :watch_for_eggs => <span>
+        "An egg marks a hen’s letter. Type up to it, then press "<kbd>"Space"</kbd>"."
+      </span>
+    }
+  </p>
+}

@@ -1,0 +1,14 @@
+import widgets/dialog
+import ./game
+
+pub view Pause() {
+  <dialog.Dialog aria-label="Paused" on.close={game.resume()}>
+    <h2>"The hens will wait"</h2>
+    <p>"So will the sun. The {game.today.quest.foe} is used to it."</p>
+    <div class="row">
+      <button class="primary" autofocus on.click={game.resume()}>"Carry on"</button>
+      <button on.click={game.begin(game.today.quest)}>"Start over"</button>
+      <button on.click={game.go_home()}>"Quests"</button>
+    </div>
+  </dialog.Dialog>
+}

@@ -1,0 +1,54 @@
+import test_tabs { wait }
+import ./player { active_word, approach_chicken, chase_next, start, text_of, type_keys }
+
+with test_tabs
+
+test "a pause holds the sun, the hens and the word, and a chase can follow it" {
+  tab = start()
+  broken = approach_chicken(tab)
+  (word, chickens) = (active_word(tab), text_of(tab, ".chickens li"))
+  tab.press("escape")
+  expect tab.is_visible("The hens will wait")
+  type_keys(tab, broken.rest)
+  wait(15s)
+  tab.press("escape")
+  expect not tab.is_visible("The hens will wait")
+  expect (active_word(tab), text_of(tab, ".chickens li")) == (word, chickens)
+  expect text_of(tab, ".daylight") == "60 s"
+
+  tab.press("space")
+  expect text_of(tab, ".suspended li") == broken.hidden()
+}
+
+test "the Space that ends a pause doesn't also chase, and the next doesn't pause again" {
+  tab = start()
+  broken = approach_chicken(tab)
+  tab.click("Pause")
+  tab.press("space")
+  expect text_of(tab, ".suspended li") == ""
+  tab.press("space")
+  expect text_of(tab, ".suspended li") == broken.hidden()
+  expect not tab.is_visible("The hens will wait")
+}
+
+test "leaving the tab pauses the day" {
+  tab = start()
+  type_keys(tab, active_word(tab)[..1])
+  tab.hide()
+  wait(5m)
+  tab.show()
+  wait(2s)
+  tab.click("Carry on")
+  expect text_of(tab, ".daylight") == "60 s"
+}
+
+test "starting over drops the suspended words, and the keys still work" {
+  tab = start()
+  _ = chase_next(tab)
+  tab.press("escape")
+  tab.click("Start over")
+  word = active_word(tab)
+  type_keys(tab, word[..1])
+  expect text_of(tab, ".suspended li") == ""
+  expect active_word(tab) == word[..1].upper_ascii() + word[1..]
+}
