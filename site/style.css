@@ -46,3 +46,9 @@ kbd { padding: 0.05em 0.55em; font: inherit; font-weight: bold; color: var(--ink
 
 dialog { color: var(--ink); background: var(--parchment); border: 3px solid var(--ink); border-radius: 20px; }
 dialog::backdrop { background: #2b1d1a88; backdrop-filter: blur(12px); }
+
+/* A phone on its side has room for its keys beside the picture, but not under it. */
+@media (pointer: coarse) and (height < 500px) and (orientation: landscape) {
+  main:has(.keyboard) { grid-template: minmax(0, 1fr) / minmax(0, 1fr) 42%; }
+  main:has(.keyboard) > footer { grid-template-columns: minmax(0, 1fr); align-content: center; padding: 6px; }
+}

@@ -8,6 +8,6 @@ footer { display: grid; grid-template-columns: minmax(0, 1fr) auto; gap: 8px 16p
 
 @media (width < 620px) {
   footer { gap: 6px 8px; padding: 6px 8px; }
-  footer .bard { padding-inline: 8px; font-size: 12px; }
+  .bard { width: 124px; padding: 2px 8px; font-size: 12px; line-height: 1.2; white-space: normal; }
   .coach { height: 52px; }
 }

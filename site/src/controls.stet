@@ -1,5 +1,6 @@
 // The bar under the picture during a day.
 import ./game
+import ./keyboard { Keyboard }
 import ./rules/advice { advice }
 import ./rules/day { reminder_ms }
 
@@ -10,6 +11,7 @@ pub view Controls() {
       <kbd aria-hidden="true">"?"</kbd>
       "Ask the bard (−{reminder_ms / 1000} s)"
     </button>
+    <Keyboard/>
   </footer>
 }
 

@@ -44,8 +44,9 @@ nav small { font-size: 14px; font-weight: normal; color: var(--ink); }
 .best { display: flex; gap: 0.5em; align-items: center; justify-content: center; }
 
 @media (width < 620px) {
-  nav { grid-template-columns: minmax(0, 1fr); gap: 8px; padding: 10px; }
-  nav button { gap: 0; padding-block: 4px; }
-  nav strong { font-size: 16px; }
-  nav small { font-size: 12px; }
+  nav { gap: 8px; padding: 10px; }
+  nav button { align-content: space-between; padding: 8px 4px; }
+  nav strong { max-width: 5em; font-size: 16px; line-height: 1.15; }
+  nav small { display: block; font-size: 11px; line-height: 1.3; }
+  nav .best { display: grid; gap: 1px; justify-items: center; margin-top: 4px; }
 }

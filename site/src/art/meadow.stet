@@ -9,7 +9,7 @@ import ./stage { Stage }
 // Where a chicken is, when it has run this share of the way. It bursts in, so that its word can be
 // read at once, and then settles to a trot.
 pub fn runner_place(stage: Stage, lane: Int, share: F64) -> (F64, F64) {
-  trot = mix(stage.width - 250.0, -110.0, share)
+  trot = mix(stage.width - 250.0, -10.0, share)
   entrance = 300.0 * (-share * 40.0).exp()
   (trot + entrance, stage.road() + 76.0 + 54.0 * F64(lane))
 }

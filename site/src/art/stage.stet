@@ -19,7 +19,7 @@ pub fn Stage.horizon(self) -> F64 { @height - 290.0 }
 pub fn Stage.road(self) -> F64 { @height - 196.0 }
 
 // The foe waits here, further down the road.
-pub fn Stage.lair(self) -> (F64, F64) { (@width * 0.88 - 20.0, @road() + 8.0) }
+pub fn Stage.lair(self) -> (F64, F64) { (min(@width * 0.88 - 20.0, @width - 96.0), @road() + 8.0) }
 
 // The ballad covers the left of a wide stage, and the top of a tall one.
 pub fn Stage.campfire(self) -> (F64, F64) {
