@@ -42,6 +42,13 @@ button:where(:not(.link, .plain)) {
   &.primary:hover { background: #a52d1f; }
 }
 
+button.round { width: 42px; height: 42px; min-height: 0; border-radius: 50%; box-shadow: none; }
+button.round:not(:hover) { background: var(--parchment); }
+
+@container (width < 520px) or (height < 400px) {
+  button.round { width: 36px; height: 36px; }
+}
+
 kbd { padding: 0.05em 0.55em; font: inherit; font-weight: bold; color: var(--ink); background: var(--gold); border: 0; border-radius: 1em; }
 
 dialog { color: var(--ink); background: var(--parchment); border: 3px solid var(--ink); border-radius: 20px; }

@@ -1,6 +1,7 @@
 import ./controls { Controls }
 import ./game
 import ./hud { Hud }
+import ./mute { MuteButton }
 import ./pause { Pause }
 import ./picture { Picture }
 import ./recital { Recital }
@@ -15,6 +16,7 @@ view Page() {
         :playing | :paused | :dusk => <Hud/>
         :recital => <Recital/>
       }
+      <MuteButton/>
     </div>
     if game.screen == :title { <QuestMenu/> }
     if game.screen is :playing | :paused { <Controls/> }

@@ -4,6 +4,7 @@ import ./art/motion { Motion }
 import ./rules/day { Day }
 import ./rules/quests { Quest }
 import ./rules/records { Records, score }
+import ./sound
 
 // A frame that comes later than this counts as no longer, so a hiccup doesn't eat the daylight.
 const longest_frame_ms = 250
@@ -30,6 +31,7 @@ pub fn begin(quest: Quest) {
   @today = Day(quest, Random.below(1_000_000_000))
   @motion = Motion { seconds: @motion.seconds }
   @screen = :playing
+  sound.play_dawn()
 }
 
 pub fn go_home() {
@@ -57,17 +59,20 @@ pub fn type_letter(letter: u8) {
   if @screen != :playing { return }
   outcome = @today.type_letter(letter)
   @motion.show_letter(outcome, @today)
+  sound.play_letter(outcome, @today.errands.active()?.typed else 0, @today.errands.depth())
   end_if_over()
 }
 
 pub fn chase() {
   if @screen != :playing { return }
-  if @today.chase() { @motion.show_new_word() }
+  if not @today.chase() { return }
+  @motion.show_new_word()
+  sound.play_squawk()
 }
 
 pub fn ask_bard() {
   if @screen != :playing { return }
-  _ = @today.ask_bard()
+  if @today.ask_bard() { sound.play_lute(0) }
 }
 
 pub fn pass_time(elapsed_ms: Int) {
@@ -82,6 +87,7 @@ pub fn pass_time(elapsed_ms: Int) {
 fn end_if_over() {
   if not @today.is_over() { return }
   @screen = :dusk
+  if not @today.is_won() { sound.play_sunset() }
   (quest, eggs) = (@today.quest, score(@today))
   @is_new_best = eggs > 0 and @saved_records.change(it => it.add(quest, eggs))
 }

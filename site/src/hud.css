@@ -1,4 +1,5 @@
-header { position: absolute; inset: 12px 12px auto; display: flex; gap: 8px; }
+/* The gap at the end is for the mute button, which is on every screen. */
+header { position: absolute; inset: 12px 62px auto 12px; display: flex; gap: 8px; }
 
 .chip {
   display: flex;
@@ -16,13 +17,10 @@ header { position: absolute; inset: 12px 12px auto; display: flex; gap: 8px; }
   border-radius: 21px;
 }
 
-header button { width: 42px; min-height: 0; height: 42px; background: var(--parchment); border-radius: 50%; box-shadow: none; }
-
 .daylight { margin-inline-start: auto; }
 .late { color: white; background: var(--crimson); }
 
 @container (width < 520px) or (height < 400px) {
-  header { inset: 8px 8px auto; gap: 6px; }
-  header button { width: 36px; height: 36px; }
+  header { inset: 8px 50px auto 8px; gap: 6px; }
   .chip { height: 36px; padding: 0 10px 0 8px; font-size: 15px; border-width: 2px; }
 }

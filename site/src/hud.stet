@@ -12,7 +12,7 @@ pub view Hud() {
       <Icon name={icons.sun}/>
       "{@seconds_left} s"
     </p>
-    <button class="icon" aria-label="Pause" title="Pause (Esc)" on.click={game.pause()}>
+    <button class="icon round" aria-label="Pause" title="Pause (Esc)" on.click={game.pause()}>
       <Icon name={icons.pause}/>
     </button>
   </header>

@@ -6,6 +6,7 @@ import ./rules/ballad { Couplet, compose }
 import ./rules/day { multiplier }
 import ./rules/records { next_star, score, stars }
 import ./rules/utterance { in_one_breath, utterance }
+import ./sound
 import ./rating { Stars }
 
 const couplet_time = 2600ms
@@ -24,6 +25,12 @@ pub view Recital() {
       await sleep(couplet_time)
       @sung += 1
     }
+  }
+
+  task accompany {
+    restart on @sung
+
+    sound.play_lute(@sung - 1)
   }
 
   <section class="recital" aria-label="The bard’s ballad">
