@@ -2,6 +2,7 @@
 import random { Rng }
 import ./errands { Errand, Errands, Word }
 import ./quests { Quest }
+import ./words { chicken_words }
 import ./yard { Chicken, Yard }
 
 pub const stumble_ms = 500
@@ -47,6 +48,9 @@ pub type Day {
   claim if not @errands.stack.is_empty() { @errands.stack[0].word == @heroic_word }
 
 pub fn Day.new(quest: Quest, seed: Int) -> Day {
+  claim result.errands.stack == [Errand { word: result.heroic_word, typed: 0 }]
+  claim result.yard.chickens.is_empty() and result.eggs == 0 and result.ms_left == quest.daylight_ms
+
   var rng = random.new(seed)
   heroic_word = rng.choice(quest.heroic_words()) else panic("a quest has no heroic word")
   errands = Errands(heroic_word)
@@ -79,6 +83,8 @@ pub fn Day.type_letter(edit self, letter: u8) -> Outcome {
 
   // A word that resumes is hidden, and typing doesn't bring it back.
   claim @is_from_memory == (old @is_from_memory or @errands.stack.size <= top)
+
+  claim identical(@yard, old @yard)
 
   // A right letter never costs any daylight, and a wrong one never costs any eggs.
   claim if @just_typed is not none { @ms_left == old @ms_left }
@@ -190,6 +196,15 @@ pub fn Day.ask_bard(edit self) -> Bool {
 pub fn Day.pass_time(edit self, ms: Int) {
   require ms >= 0
   claim identical(@errands, old @errands) and @eggs == old @eggs
+
+  // A chicken that wasn't there before is from the list, and matches a letter that's still ahead.
+  claim @is_won() or every chicken in @yard.chickens {
+    active = @errands.stack[@errands.stack.size - 1]
+    (any earlier in old @yard.chickens { earlier.word == chicken.word })
+      or (chicken_words.has(chicken.word)
+        and any at in active.typed..active.word.size - 1 { active.word[at] == chicken.word[0] })
+  }
+
   claim @just_typed == old @just_typed and @is_from_memory == old @is_from_memory
   claim if old @is_over() {
     identical(self, old self)

@@ -1,5 +1,3 @@
-import ./words { chicken_words }
-
 // A day against the Troll whose heroic word is "magnanimous".
 pub fn magnanimous_day() -> Day {
   Day { ..Day(:troll, 1), heroic_word: "magnanimous", errands: Errands("magnanimous") }
