@@ -35,11 +35,20 @@ footer { display: flex; flex-wrap: wrap; gap: 0.6em; padding: 0.8em 1.5em; backg
 
 @keyframes rise { from { opacity: 0; translate: 0 12px; } }
 
+/* Where there's room, the utterance stays in sight while the verses go by. */
+@container (aspect-ratio > 1.25) and (height > 600px) {
+  .scroll { padding-top: 0; }
+  .utterance { position: sticky; top: 0; z-index: 1; max-height: 6.4em; margin: 0; padding-block: 0.7em; overflow-y: auto; background: var(--parchment); }
+}
+
 /* This is the shape at which Stage.campfire moves to the middle. */
 @container (aspect-ratio <= 1.25) {
-  .recital { inset: 10px 10px min(28cqh, 42cqw); width: auto; font-size: clamp(14px, 2.2cqw, 20px); }
+  .recital { inset: 4px 4px min(28cqh, 42cqw); width: auto; font-size: clamp(14px, 2.2cqw, 20px); }
   header, .scroll, footer { padding-inline: 1em; }
-  h1 { font-size: 1.5em; }
+  h1 { margin-inline-end: 30px; font-size: 1.3em; }
+  .tally { column-gap: 0.7em; font-size: 0.9em; }
+  footer { gap: 6px; }
+  footer button { flex: auto; padding-inline: 8px; font-size: 14px; }
 }
 
 @media (prefers-reduced-motion: reduce) {

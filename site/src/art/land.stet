@@ -23,6 +23,7 @@ pub fn draw_land(brush: Brush, stage: Stage, quest: Quest, travel: F64, seconds:
   draw_ridge(brush, stage, stage.horizon() - 14.0, 22.0, 150.0, country.far)
   draw_ridge(brush, stage, stage.horizon() + 22.0, 12.0, 210.0, country.hill)
   draw_village(brush, stage, country, seconds)
+  if quest.is_misty { draw_mist(brush, stage, seconds) }
   brush.box(0.0, stage.road() - 30.0, stage.width, stage.height, 0.0, country.meadow)
   draw_road(brush, stage, travel)
   draw_flowers(brush, stage, country, travel)
@@ -48,6 +49,15 @@ fn draw_peaks(brush: Brush, stage: Stage) {
       brush.fill("M-150 0L0-140L150 0z", "#93a5c4")
       brush.fill("M0-140l45 42l-22-6l-14 16l-16-18l-20 12l-14-8z", "#f1f5fb")
     }, scale: scale)
+  }
+}
+
+fn draw_mist(brush: Brush, stage: Stage, seconds: F64) {
+  span = stage.width + 400.0
+  for wisp in 0..9 {
+    x = wrap(span * F64(wisp) / 9.0 - seconds * mix(5.0, 14.0, scatter(wisp, 10)), span) - 200.0
+    y = stage.horizon() + mix(-36.0, 40.0, scatter(wisp, 11))
+    brush.line("M{x} {y}h150M{x + 60.0} {y - 15.0}h130", "rgb(255 255 255 / 0.36)", 20.0)
   }
 }
 

@@ -5,6 +5,7 @@ import ./banner { banner_y, draw_banner, draw_last_word }
 import ./brush { Brush, mix }
 import ./camp { draw_camp }
 import ./foes { Mood, draw_foe, draw_speech }
+import ./fox { draw_fox }
 import ./land { draw_land }
 import ./meadow { draw_parade, draw_runners }
 import ./motion { Motion }
@@ -45,7 +46,7 @@ fn draw_waiting_foe(brush: Brush, stage: Stage, day: Day, motion: Motion) {
   brush.at(
     x - 70.0 * fall,
     y - 34.0 * fall,
-    () => { draw_foe(brush, day.quest, mood_of(day), motion.seconds) },
+    () => draw_foe(brush, day.quest, mood_of(day), motion.seconds),
     turn: 1.5 * fall,
     opacity: 1.0 - motion.dusk(2.0, 2.5),
   )
@@ -77,11 +78,16 @@ fn draw_evening(brush: Brush, stage: Stage, day: Day, motion: Motion) {
   brush.at(
     stage.middle(),
     banner_y(stage),
-    () => { draw_last_word(brush, stage, day) },
+    () => draw_last_word(brush, stage, day),
     scale: mix(0.7, 1.0, motion.dusk(0.0, 0.3)),
     turn: -0.04,
     opacity: 1.0 - motion.dusk(2.2, 2.7),
   )
+  if not day.is_won() and day.eggs > 0 {
+    fox_x = stage.width + 70.0 - 110.0 * (motion.seconds_since_day - 2.5)
+    brush.at(fox_x, stage.road() - 6.0, () => draw_fox(brush, motion.seconds))
+  }
+
   (x, y) = stage.campfire()
   brush.at(x, y, () => draw_camp(brush, day, motion.seconds), opacity: motion.dusk(2.3, 3.0))
 }

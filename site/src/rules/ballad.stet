@@ -47,7 +47,7 @@ fn digressions(day: Day) -> List<Couplet> {
 
 fn about_chase(word: Word, suspended: Errand, depth: Int, turn: Int) -> Couplet {
   (said, hen, owner) = (broken_off(suspended), name(word), owner_of(word).name)
-  (first, second) = match turn % 6 {
+  (first, second) = match turn % 8 {
     0 => (
       "{said} said our hero, and meant to go on,",
       "but the {owner}’s hen {hen} had upped and was gone.",
@@ -67,6 +67,14 @@ fn about_chase(word: Word, suspended: Errand, depth: Int, turn: Int) -> Couplet 
     4 => (
       "It was {said} and no further, I’m sorry to say,",
       "for the {owner}’s prize {hen} was getting away.",
+    )
+    5 => (
+      "Our hero said {said}, and then said, “Oh, no,”",
+      "as {hen} shot past, with the {owner} in tow.",
+    )
+    6 => (
+      "The world heard {said}, and it waited for more,",
+      "but the {owner}’s young {hen} was out of the door.",
     )
     else => (
       "Then {said} had to wait, as did all of the rest,",
