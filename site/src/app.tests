@@ -73,3 +73,8 @@ test "a question mark buys the forgotten word from the bard, for five seconds" {
   expect active_word(tab) == heroic.typed.upper_ascii() + heroic.rest
   expect text_of(tab, ".daylight") == "55 s"
 }
+
+test "nothing that's clicked or pressed at random breaks the page" {
+  set_time_limit(3m)
+  start().run_random_steps(40)
+}

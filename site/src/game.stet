@@ -29,15 +29,21 @@ pub fn preview(quest: Quest) {
 
 pub fn begin(quest: Quest) {
   @today = Day(quest, Random.below(1_000_000_000))
-  @motion = Motion { seconds: @motion.seconds }
+  @motion = fresh_motion()
   @screen = :playing
   sound.play_dawn()
 }
 
 pub fn go_home() {
   @today = Day(@today.quest, 0)
-  @motion = Motion { seconds: @motion.seconds }
+  @motion = fresh_motion()
   @screen = :title
+}
+
+// The clouds and the windmill carry on from where they were.
+fn fresh_motion() -> Motion {
+  is_calm = Window.matches_media("(prefers-reduced-motion: reduce)")
+  Motion { is_calm, seconds: @motion.seconds }
 }
 
 pub fn pause() {

@@ -19,7 +19,7 @@ fn tap_keys(tab: BrowserTab, letters: Str) {
 test "a chicken can be chased and caught by touch alone" {
   set_time_limit(2m)
   tab = open_phone(360, 700)
-  tab.tap("The Troll")
+  tab.tap("Face the Troll")
   wait(3s)
   word = active_word(tab)
   var typed = 0
@@ -39,7 +39,7 @@ test "every control is on a phone's screen, either way up" {
   set_time_limit(2m)
   for (width, height) in [(360, 640), (740, 360)] {
     tab = open_phone(width, height)
-    tab.tap("The Dragon")
+    tab.tap("Face the Dragon")
     expect tab.count(css(".keyboard button")) == 27
     for box in tab.bounding_boxes(css("button, .chip")) {
       expect box.x >= 0.0 and box.x + box.width <= F64(width) and box.y + box.height <= F64(height)

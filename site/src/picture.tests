@@ -1,4 +1,4 @@
-import test_tabs { BrowserTab, TestColor, css, wait }
+import test_tabs { BrowserTab, TestColor, css, open_tab, wait }
 import ./art/banner { banner_y, tile_place }
 import ./art/meadow { runner_place }
 import ./art/sky { sun_place }
@@ -97,4 +97,39 @@ test "a pennant turns gold while its chicken can be chased" {
   _ = approach_chicken(tab)
   wait(400ms)
   expect count_lit_pennants(tab) == 1
+}
+
+test "a wrong letter is pointed out for a moment, under the banner" {
+  tab = start()
+  stage = stage_of(tab)
+  (x, y) = (stage.middle() - 40.0, banner_y(stage) + 81.0)
+  type_keys(tab, "z")
+  wait(200ms)
+  expect color_on_stage(tab, x, y).g < 90
+  wait(2s)
+  expect color_on_stage(tab, x, y).g > 150
+}
+
+// Where there are posts, which are redder than the grass, along the first stretch of the fence.
+fn fence(tab: BrowserTab) -> List<Bool> {
+  stage = stage_of(tab)
+  List
+    .filled_by(14, step => color_on_stage(tab, 5.0 * F64(step), stage.road() - 26.0))
+    .map(color => color.r > color.g)
+}
+
+test "the roadside slides as the hero runs, unless less motion was asked for" {
+  set_time_limit(2m)
+  for is_reduced in [false, true] {
+    tab = open_tab("/")
+    tab.set_frame_rate(5)
+    tab.set_reduced_motion(is_reduced)
+    tab.click("Face the Troll")
+    wait(400ms)
+    before = fence(tab)
+    type_keys(tab, active_word(tab)[..1])
+    wait(1s)
+    expect (fence(tab) == before) == is_reduced
+    tab.close()
+  }
 }

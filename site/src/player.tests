@@ -1,7 +1,7 @@
 // What the page's tests do as a player, and what they read from the page.
 import test_tabs { BrowserTab, css, open_tab, wait }
 
-pub fn start(quest: Str = "The Troll") -> BrowserTab {
+pub fn start(quest: Str = "Face the Troll") -> BrowserTab {
   tab = open_tab("/")
 
   // Chromium paints every frame of a wait, so these keep the frames few and small.

@@ -50,7 +50,7 @@ test "at sunset the fox gets the eggs, and late keys do nothing" {
 }
 
 test "Enter plays the same quest again, from scratch" {
-  tab = start("The Wizard")
+  tab = start("Face the Wizard")
   type_keys(tab, active_word(tab))
   wait(4s)
   expect text_of(tab, ".tally li").ends_with("0 hens caught")
@@ -63,7 +63,7 @@ test "Enter plays the same quest again, from scratch" {
 
 test "the best basket outlasts a worse day and a reload, and belongs to its own quest" {
   set_time_limit(2m)
-  tab = start("The Wizard")
+  tab = start("Face the Wizard")
   heroic = chase_next(tab)
   chicken = active_word(tab)
   type_keys(tab, chicken + heroic.rest)

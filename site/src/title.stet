@@ -38,7 +38,7 @@ pub view QuestMenu() {
   <nav aria-label="Quests">
     for quest in Quest.all {
       <button
-        aria-label="The {quest.foe}"
+        aria-label="Face the {quest.foe}"
         aria-describedby="about-{quest.name}"
         class.chosen={quest == game.today.quest}
         autofocus={quest == game.today.quest}

@@ -13,17 +13,17 @@ test "Enter starts the first quest" {
 test "letters typed at the title don't start the day" {
   tab = open_tab("/")
   type_keys(tab, "mials")
-  tab.click("The Dragon")
+  tab.click("Face the Dragon")
   expect text_of(tab, ".daylight") == "90 s"
   expect active_word(tab) == active_word(tab).lower_ascii()
 }
 
 test "the menu comes back to the quest that was last played" {
-  tab = start("The Wizard")
+  tab = start("Face the Wizard")
   type_keys(tab, active_word(tab))
   wait(4s)
   tab.click("Quests")
-  expect tab.is_focused("The Wizard")
+  expect tab.is_focused("Face the Wizard")
 }
 
 test "the menu gives each quest its stars, and survives records that can't be read" {

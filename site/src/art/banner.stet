@@ -1,8 +1,8 @@
 // The active word on its banner, with the suspended words piled up behind it.
-import ../rules/day { Day, multiplier }
+import ../rules/day { Day, multiplier, stumble_ms }
 import ../rules/tiles { Tile, active_tiles, spell, suspended_tiles }
 import ../rules/villagers { owner_of }
-import ./brush { Brush, gold, ink, parchment }
+import ./brush { Brush, crimson, gold, ink, parchment }
 import ./hues { hue_at }
 import ./stage { Stage }
 
@@ -123,6 +123,13 @@ fn draw_offer(brush: Brush, word: Str, depth: Int) {
   brush.box(left + 7.0, -14.0, 82.0, 28.0, 14.0, gold)
   brush.write("Space", left + 48.0, 1.0, 17.0, ink)
   brush.write(offer, 42.0, 1.0, 19.0, parchment)
+}
+
+// Says, under the banner, what a wrong letter has just cost.
+pub fn draw_stumble(brush: Brush, day: Day) {
+  words = if day.has_begun { "Oops! −{(F64(stumble_ms) / 1000.0).to_fixed(1)} s" } else { "Oops!" }
+  brush.card(-80.0, half_height + 14.0, 160.0, 40.0, 20.0, crimson)
+  brush.write(words, 0.0, half_height + 35.0, 19.0, "white")
 }
 
 // Takes the banner's place when the day is over.

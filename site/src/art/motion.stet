@@ -9,6 +9,8 @@ pub const payout_seconds = 1.2
 pub data Payout { eggs: Int, time: F64 }
 
 pub data Motion {
+  // For someone who asks for less motion, the road stays put and the banner doesn't move.
+  is_calm: Bool = false,
   seconds: F64 = 0.0,
   // How far the hero has run, and how far the letters typed so far will take them.
   travel: F64 = 0.0,

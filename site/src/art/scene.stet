@@ -1,7 +1,7 @@
 // Puts the drawings together, from back to front.
 import ../rules/day { Day }
 import ../rules/taunts { taunt }
-import ./banner { banner_y, draw_banner, draw_last_word }
+import ./banner { banner_y, draw_banner, draw_last_word, draw_stumble }
 import ./brush { Brush, mix }
 import ./camp { draw_camp }
 import ./foes { Mood, draw_foe, draw_speech }
@@ -31,7 +31,13 @@ fn draw_world(brush: Brush, stage: Stage, day: Day, motion: Motion) {
   // However early the day is won, the sun hurries down for the bard.
   hour = mix(1.0 - F64(day.ms_left) / F64(day.quest.daylight_ms), nightfall, motion.dusk(0.3, 2.6))
   draw_sky(brush, stage, hour, motion.seconds)
-  draw_land(brush, stage, day.quest, motion.travel, motion.seconds)
+  draw_land(
+    brush,
+    stage,
+    day.quest,
+    if motion.is_calm { 0.0 } else { motion.travel },
+    motion.seconds,
+  )
   draw_waiting_foe(brush, stage, day, motion)
   brush.at(hero_x(stage, motion), stage.road(), () => {
     draw_chase(brush, stage, day, motion)
@@ -67,11 +73,19 @@ fn draw_words(brush: Brush, stage: Stage, day: Day, motion: Motion) {
     brush.at(hero_x(stage, motion), stage.road(), () => draw_payout(brush, payout, motion.seconds))
   }
 
-  x = stage.middle() + 12.0 * motion.shake * (motion.seconds * 55.0).sin()
+  (x, y) = banner_jolt(day, motion)
+  brush.at(stage.middle() + x, banner_y(stage) + y, () => {
+    brush.at(0.0, 0.0, () => draw_stumble(brush, day), opacity: motion.shake * 12.0)
+    draw_banner(brush, stage, day, motion.seconds)
+  })
+}
 
-  // A resumed word comes down from the pile, and a new one comes up from the meadow.
-  y = banner_y(stage) + motion.drop * (if day.is_from_memory { -26.0 } else { 26.0 })
-  brush.at(x, y, () => draw_banner(brush, stage, day, motion.seconds))
+// A resumed word comes down from the pile, a new one comes up from the meadow, and either shakes at
+// a stumble.
+fn banner_jolt(day: Day, motion: Motion) -> (F64, F64) {
+  if motion.is_calm { return (0.0, 0.0) }
+  shake = 12.0 * motion.shake * (motion.seconds * 55.0).sin()
+  (shake, motion.drop * (if day.is_from_memory { -26.0 } else { 26.0 }))
 }
 
 fn draw_evening(brush: Brush, stage: Stage, day: Day, motion: Motion) {
