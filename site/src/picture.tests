@@ -18,6 +18,11 @@ fn color_on_stage(tab: BrowserTab, x: F64, y: F64) -> TestColor {
   tab.color_at(css("canvas"), x * scale, y * scale)
 }
 
+fn rgb_on_stage(tab: BrowserTab, x: F64, y: F64) -> (Int, Int, Int) {
+  color = color_on_stage(tab, x, y)
+  (color.r, color.g, color.b)
+}
+
 test "the sun is low in the east until the day begins" {
   tab = start()
   wait(5s)
@@ -30,8 +35,7 @@ test "the sun is low in the east until the day begins" {
 fn tile_color(tab: BrowserTab, at: Int) -> (Int, Int, Int) {
   stage = stage_of(tab)
   (x, y) = tile_place(stage, at, active_word(tab).char_count())
-  color = color_on_stage(tab, stage.middle() + x, banner_y(stage) + y - 25.0)
-  (color.r, color.g, color.b)
+  rgb_on_stage(tab, stage.middle() + x, banner_y(stage) + y - 25.0)
 }
 
 const red = (0xb9, 0x34, 0x25)
@@ -81,10 +85,7 @@ fn count_lit_pennants(tab: BrowserTab) -> Int {
   [0, 1, 2].count(lane => {
     (_, y) = runner_place(stage, lane, 0.5)
     spots = List.filled_by(30, step => stage.width * 0.5 + 18.0 * F64(step))
-    golden = spots.count(x => {
-      color = color_on_stage(tab, x, y - 13.5)
-      (color.r, color.g, color.b) == gold
-    })
+    golden = spots.count(x => rgb_on_stage(tab, x, y - 13.5) == gold)
 
     golden >= 3
   })
@@ -132,4 +133,30 @@ test "the roadside slides as the hero runs, unless less motion was asked for" {
     expect (fence(tab) == before) == is_reduced
     tab.close()
   }
+}
+
+test "an egg sits under just those letters that a hen is waiting for" {
+  tab = start()
+  wait(3s)
+  (stage, word) = (stage_of(tab), active_word(tab))
+  initials = tab.texts(css(".chickens li")).map(chicken => chicken[0])
+  expect initials.size == 3
+  for at, letter in word.bytes {
+    (x, y) = tile_place(stage, at, word.size)
+    is_marked = rgb_on_stage(tab, stage.middle() + x, banner_y(stage) + y + 48.0) == gold
+    expect is_marked == (at < word.size - 1 and initials.has(letter))
+  }
+}
+
+test "the suspended words are piled behind the banner, with the latest in front" {
+  tab = start()
+  _ = chase_next(tab)
+  _ = chase_next(tab)
+  wait(1s)
+  stage = stage_of(tab)
+  cards = [75.0, 101.0, 127.0].map(
+    rise => rgb_on_stage(tab, stage.middle() - 120.0, banner_y(stage) - rise)
+  )
+  teal = (0x0f, 0x76, 0x72)
+  expect cards[0] == teal and cards[1] == red and cards[2].2 > 200
 }
