@@ -52,3 +52,13 @@ test "starting over drops the suspended words, and the keys still work" {
   expect text_of(tab, ".suspended li") == ""
   expect active_word(tab) == word[..1].upper_ascii() + word[1..]
 }
+
+test "leaving the tab as the sun goes down pauses nothing, and the bard still comes" {
+  tab = start()
+  type_keys(tab, active_word(tab))
+  tab.hide()
+  tab.show()
+  wait(4s)
+  expect text_of(tab, "h1") == "The Troll is vanquished"
+  expect not tab.is_visible("The hens will wait")
+}

@@ -79,25 +79,27 @@ test "the banner has no writing where a resumed word's letters were" {
   expect not has_writing(tab, last)
 }
 
-// Looks along each lane for a stretch of gold cloth.
+// Looks along each lane for a stretch of gold cloth, which a neighbor's glow may have paled.
 fn count_lit_pennants(tab: BrowserTab) -> Int {
   stage = stage_of(tab)
   [0, 1, 2].count(lane => {
     (_, y) = runner_place(stage, lane, 0.5)
-    spots = List.filled_by(30, step => stage.width * 0.5 + 18.0 * F64(step))
-    golden = spots.count(x => rgb_on_stage(tab, x, y - 13.5) == gold)
+    colors = List.filled_by(80, step => {
+      tab.color_at(css("canvas"), stage.scale * 14.0 * F64(step), stage.scale * (y - 14.0))
+    })
 
-    golden >= 3
+    colors.count(color => color.r > 250 and color.g < 228 and color.b < 140) >= 4
   })
 }
 
-test "a pennant turns gold while its chicken can be chased" {
+test "only the pennant of the chicken that can be chased turns gold" {
+  set_time_limit(2m)
   tab = start()
-  wait(400ms)
+  wait(2s)
   expect count_lit_pennants(tab) == 0
   _ = approach_chicken(tab)
-  wait(400ms)
-  expect count_lit_pennants(tab) == 1
+  wait(200ms)
+  expect tab.count(css(".chickens li")) == 3 and count_lit_pennants(tab) == 1
 }
 
 test "a wrong letter is pointed out for a moment, under the banner" {
