@@ -77,6 +77,7 @@ pub fn Day.type_letter(edit self, letter: u8) -> Outcome {
       and @errands.stack.size == (if finishes { top } else { top + 1 })
       and (finishes or @errands.stack[top].word == before.word)
       and (finishes or @errands.stack[top].typed == before.typed + (if is_right { 1 } else { 0 }))
+      and @has_begun == (old @has_begun or is_right)
       and @just_typed == (if is_right { some(letter) } else { none })
       and @eggs == old @eggs + (if finishes { before.word.size * (top + 1) } else { 0 })
   }
@@ -93,18 +94,15 @@ pub fn Day.type_letter(edit self, letter: u8) -> Outcome {
   if @is_over() { return :ignored }
   depth = @errands.depth()
   word = @errands.stack[depth].word
-  match @errands.type_letter(letter) {
-    :missed => {
-      @stumble()
-      return :stumbled
-    }
-    :advanced => {
-      @has_begun = true
-      @just_typed = letter
-      return :advanced
-    }
-    :finished => @just_typed = letter
+  stroke = @errands.type_letter(letter)
+  if stroke == :missed {
+    @stumble()
+    return :stumbled
   }
+
+  @has_begun = true
+  @just_typed = letter
+  if stroke == :advanced { return :advanced }
 
   eggs = reward(word, depth)
   @eggs += eggs
@@ -153,7 +151,8 @@ pub fn Day.chase(edit self) -> Bool {
   // One letter can't start two chases, and starting a chase earns nothing.
   claim if result { @just_typed is none }
   claim if result { not @is_from_memory }
-  claim @eggs == old @eggs and @ms_left == old @ms_left
+  claim @eggs == old @eggs and @ms_left == old @ms_left and @has_begun == old @has_begun
+  claim every chicken in @yard.chickens { (old @yard.chickens).has(chicken) }
 
   if @is_over() { return false }
   letter = @just_typed else return false
@@ -184,6 +183,7 @@ pub fn Day.ask_bard(edit self) -> Bool {
 
   // Asking for help never ends the day, loses the hero's place or costs an egg.
   claim @is_over() == old @is_over()
+  claim identical(@yard, old @yard) and @has_begun == old @has_begun
   claim identical(@errands, old @errands) and @eggs == old @eggs
 
   if not @can_ask_bard() { return false }
@@ -195,7 +195,7 @@ pub fn Day.ask_bard(edit self) -> Bool {
 
 pub fn Day.pass_time(edit self, ms: Int) {
   require ms >= 0
-  claim identical(@errands, old @errands) and @eggs == old @eggs
+  claim identical(@errands, old @errands) and @eggs == old @eggs and @has_begun == old @has_begun
 
   // A chicken that wasn't there before is from the list, and matches a letter that's still ahead.
   claim @is_won() or every chicken in @yard.chickens {
