@@ -87,6 +87,9 @@ pub fn Day.type_letter(edit self, letter: u8) -> Outcome {
 
   claim identical(@yard, old @yard)
 
+  // A letter is ignored only after sunset or the last word, whatever `is_over` says.
+  claim (result == :ignored) == (old @ms_left == 0 or old @errands.stack.is_empty())
+
   // A right letter never costs any daylight, and a wrong one never costs any eggs.
   claim if @just_typed is not none { @ms_left == old @ms_left }
   claim @eggs >= old @eggs
