@@ -1,3 +1,4 @@
+import ./art/lettering { CanvasLettering, Lettering }
 import ./controls { Controls }
 import ./game
 import ./hud { Hud }
@@ -6,6 +7,8 @@ import ./pause { Pause }
 import ./picture { Picture }
 import ./recital { Recital }
 import ./title { QuestMenu, Title }
+
+with Lettering = CanvasLettering {}
 
 view Page() {
   <main class="light" on.keydown={press(event)}>

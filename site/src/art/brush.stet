@@ -1,6 +1,7 @@
 // A few strokes that every drawing is made of, on top of the canvas's own pen.
 import browser
 import math { tau }
+import ./lettering { Lettering }
 
 pub const ink = "#35231f"
 pub const parchment = "#fff6df"
@@ -98,7 +99,7 @@ pub fn Brush.glow(self, x: F64, y: F64, radius: F64, channels: Str, strength: F6
 pub fn Brush.write(self, text: Str, x: F64, y: F64, size: F64, color: Str) {
   @set_font(size)
   @pen.fill_style = color
-  @pen.fill_text(text, x, y)
+  Lettering.write(@pen, text, x, y)
 }
 
 pub fn Brush.width_of(self, text: Str, size: F64) -> F64 {
