@@ -3,6 +3,12 @@ pub fn magnanimous_day() -> Day {
   Day { ..Day(:troll, 1), heroic_word: "magnanimous", errands: Errands("magnanimous") }
 }
 
+// A day against the Dragon whose heroic word is "indestructibility".
+pub fn misty_day() -> Day {
+  word: Word = "indestructibility"
+  Day { ..Day(:dragon, 1), heroic_word: word, errands: Errands(word) }
+}
+
 // Lets out the chicken that has this word, by saying that all the others have been met.
 pub fn let_out(edit day: Day, word: Word) {
   others = chicken_words.filter(other => other != word)

@@ -29,7 +29,11 @@ pub fn Errands.new(heroic_word: Word) -> Errands {
 pub fn Errands.active(self) -> Errand? { @stack.last() }
 
 // How many words are suspended, which is 0 while the hero is on the heroic word.
-pub fn Errands.depth(self) -> Int { max(@stack.size - 1, 0) }
+pub fn Errands.depth(self) -> Int {
+  claim result == (if @stack.is_empty() { 0 } else { @stack.size - 1 })
+
+  max(@stack.size - 1, 0)
+}
 
 pub fn Errands.letters_left(self) -> Int { @stack.sum(errand => errand.letters_left()) }
 

@@ -1,9 +1,21 @@
 // What the player may see of each word. The page draws words only from these tiles.
 import ./day { Day }
 import ./errands { Errand }
+import ./quests { Quest }
 
 // A hidden letter is none. `has_chicken` says that a chicken could be chased from this letter.
 pub data Tile { letter: u8?, is_typed: Bool, has_chicken: Bool = false }
+
+// A word that's suspended or resumed shows the letters that were typed, and no others. Against the
+// Dragon it shows only the last of them.
+spec fn is_remembered(tiles: [Tile], errand: Errand, quest: Quest) -> Bool {
+  tiles.size == errand.word.size and every at, tile in tiles {
+    is_shown = at == errand.typed - 1 or (at < errand.typed and quest != :dragon)
+    tile.letter == (if is_shown { some(errand.word[at]) } else { none })
+      and tile.is_typed == (at < errand.typed)
+      and not tile.has_chicken
+  }
+}
 
 // The tiles of the active word.
 pub fn active_tiles(day: Day) -> List<Tile> {
@@ -19,6 +31,17 @@ pub fn active_tiles(day: Day) -> List<Tile> {
   // A resumed word's tiles say nothing about the letters that are still to be typed.
   claim if day.is_from_memory {
     every at in active.typed..result.size { result[at] == Tile { letter: none, is_typed: false } }
+  }
+
+  claim if day.is_from_memory { is_remembered(result, active, day.quest) }
+
+  // On a word that's in view, an egg marks just the letters from which a chase could yet start.
+  claim if not day.is_from_memory {
+    every at, tile in result {
+      tile.has_chicken
+        == (active.typed <= at < active.word.size - 1
+          and any chicken in day.yard.chickens { chicken.word[0] == active.word[at] })
+    }
   }
 
   errand = day.errands.stack[day.errands.depth()]
@@ -37,6 +60,8 @@ pub fn suspended_tiles(day: Day) -> List<List<Tile>> {
   claim every depth, tiles in result {
     every at in day.errands.stack[depth].typed..tiles.size { tiles[at].letter is none }
   }
+
+  claim every depth, tiles in result { is_remembered(tiles, day.errands.stack[depth], day.quest) }
 
   suspended = day.errands.stack[..day.errands.depth()]
   suspended.map(errand => remembered_tiles(errand, day.quest.is_misty))

@@ -1,4 +1,4 @@
-import ./day { let_out, magnanimous_day, play }
+import ./day { let_out, magnanimous_day, misty_day, play }
 
 test "a word is shown when it's new, and hidden from the place where it resumes" {
   var day = magnanimous_day()
@@ -24,6 +24,18 @@ test "the bard's reminder lasts until the word is suspended again" {
 test "a mist hides all but the last letter typed" {
   tiles = remembered_tiles(Errand { word: "gooseberry", typed: 4 }, true)
   expect spell(tiles) == "•••S______"
+}
+
+test "the Dragon's mist covers suspended and resumed words, until the bard is asked" {
+  var day = misty_day()
+  play(edit day, "ind(doors(s", ["doorstep", "saucepan"])
+  expect spell(active_tiles(day)) == "Saucepan"
+  expect suspended_tiles(day).map(tiles => spell(tiles)) == ["••D______________", "••••S___"]
+  play(edit day, "aucepan)t")
+  expect spell(active_tiles(day)) == "•••••T__"
+  expect day.ask_bard()
+  expect spell(active_tiles(day)) == "DOORSTep"
+  expect suspended_tiles(day).map(tiles => spell(tiles)) == ["••D______________"]
 }
 
 test "the letters ahead that have a chicken are marked" {
