@@ -1,7 +1,8 @@
-// The active word on its banner, with the suspended words piled up behind it.
-import ../rules/day { Day, multiplier, stumble_ms }
-import ../rules/tiles { Tile, active_tiles, spell, suspended_tiles }
-import ../rules/villagers { owner_of }
+// The active word on its banner, with the suspended words piled up behind it. Nothing here is given
+// the Day, which has the hidden letters.
+import ../rules/day { stumble_ms }
+import ../rules/sight { Offer, Sight }
+import ../rules/tiles { Tile, spell }
 import ./brush { Brush, crimson, gold, ink, parchment }
 import ./hues { hue_at }
 import ./stage { Stage }
@@ -26,16 +27,17 @@ pub fn tile_place(stage: Stage, at: Int, count: Int) -> (F64, F64) {
 }
 
 // Draws with the origin at the middle of the banner.
-pub fn draw_banner(brush: Brush, stage: Stage, day: Day, seconds: F64) {
-  require not day.is_won()
+pub fn draw_banner(brush: Brush, stage: Stage, sight: Sight, seconds: F64) {
+  // A hen's word wears the multiplier that it will pay.
+  claim if not sight.pile.is_empty() { Brush.write(text: "×{sight.multiplier}") called }
 
-  tiles = active_tiles(day)
-  color = hue_at(day.errands.depth()).color
+  tiles = sight.tiles
+  color = hue_at(sight.pile.size).color
   width = max(tile_width(stage, tiles.size) * F64(tiles.size) + 32.0, 400.0)
-  draw_pile(brush, day)
+  draw_pile(brush, sight.pile)
   brush.box(-width / 2.0, 7.0 - half_height, width, 2.0 * half_height, 16.0, "rgb(53 35 31 / 0.25)")
   brush.card(-width / 2.0, -half_height, width, 2.0 * half_height, 16.0, parchment)
-  brush.write(caption(day), 0.0, 21.0 - half_height, 17.0, color)
+  brush.write(caption(sight), 0.0, 21.0 - half_height, 17.0, color)
 
   cursor = tiles.count(tile => tile.is_typed)
   for at, tile in tiles {
@@ -46,27 +48,23 @@ pub fn draw_banner(brush: Brush, stage: Stage, day: Day, seconds: F64) {
     })
   }
 
-  if day.chicken_in_reach() is some(chicken) {
-    brush.at(
-      0.0,
-      half_height + 34.0,
-      () => draw_offer(brush, chicken.word, day.errands.depth() + 1),
-    )
+  if sight.offer is some(offer) {
+    brush.at(0.0, half_height + 34.0, () => draw_offer(brush, offer))
   }
 
-  if day.errands.depth() > 0 {
-    brush.at(width / 2.0 - 22.0, 2.0 - half_height, () => draw_multiplier(brush, day), turn: 0.18)
+  if not sight.pile.is_empty() {
+    (x, y) = (width / 2.0 - 22.0, 2.0 - half_height)
+    brush.at(x, y, () => draw_multiplier(brush, sight.multiplier), turn: 0.18)
   }
 }
 
-fn caption(day: Day) -> Text {
-  depth = day.errands.depth()
-  if depth == 0 {
-    return if day.is_from_memory { "Now, where were we?" } else { "The heroic word" }
+fn caption(sight: Sight) -> Text {
+  match (sight.owner, sight.is_from_memory) {
+    (none, false) => "The heroic word"
+    (none, true) => "Now, where were we?"
+    (some(owner), false) => "But first, the {owner.name}’s hen!"
+    (some(owner), true) => "Back to the {owner.name}’s hen…"
   }
-
-  owner = owner_of(day.errands.stack[depth].word).name
-  if day.is_from_memory { "Back to the {owner}’s hen…" } else { "But first, the {owner}’s hen!" }
 }
 
 fn draw_tile(brush: Brush, tile: Tile, width: F64, color: Str, is_next: Bool) {
@@ -95,13 +93,12 @@ fn draw_egg_mark(brush: Brush, seconds: F64) {
   brush.at(0.0, 57.0, () => brush.shape(egg, gold), turn: 0.22 * (seconds * 7.0).sin())
 }
 
-fn draw_multiplier(brush: Brush, day: Day) {
+fn draw_multiplier(brush: Brush, multiplier: Int) {
   brush.blob(0.0, 0.0, 28.0, 24.0, gold)
-  brush.write("×{multiplier(day.errands.depth())}", 0.0, 1.0, 21.0, ink)
+  brush.write("×{multiplier}", 0.0, 1.0, 21.0, ink)
 }
 
-fn draw_pile(brush: Brush, day: Day) {
-  pile = suspended_tiles(day)
+fn draw_pile(brush: Brush, pile: [List<Tile>]) {
   for depth in max(pile.size - most_cards, 0)..pile.size {
     back = pile.size - depth
     rise = 26.0 * F64(min(back, legible_cards)) + 6.0 * F64(max(back - legible_cards, 0))
@@ -115,26 +112,26 @@ fn draw_pile(brush: Brush, day: Day) {
 }
 
 // Says, under the banner, what a chase would be for.
-fn draw_offer(brush: Brush, word: Str, depth: Int) {
-  offer = "chase “{word}”  ×{multiplier(depth)}"
-  width = brush.width_of(offer, 19.0) + 116.0
+fn draw_offer(brush: Brush, offer: Offer) {
+  words = "chase “{offer.word}”  ×{offer.multiplier}"
+  width = brush.width_of(words, 19.0) + 116.0
   left = -width / 2.0
   brush.box(left, -20.0, width, 40.0, 20.0, ink)
   brush.box(left + 7.0, -14.0, 82.0, 28.0, 14.0, gold)
   brush.write("Space", left + 48.0, 1.0, 17.0, ink)
-  brush.write(offer, 42.0, 1.0, 19.0, parchment)
+  brush.write(words, 42.0, 1.0, 19.0, parchment)
 }
 
 // Says, under the banner, what a wrong letter has just cost.
-pub fn draw_stumble(brush: Brush, day: Day) {
-  words = if day.has_begun { "Oops! −{(F64(stumble_ms) / 1000.0).to_fixed(1)} s" } else { "Oops!" }
+pub fn draw_stumble(brush: Brush, has_begun: Bool) {
+  words = if has_begun { "Oops! −{(F64(stumble_ms) / 1000.0).to_fixed(1)} s" } else { "Oops!" }
   brush.card(-80.0, half_height + 14.0, 160.0, 40.0, 20.0, crimson)
   brush.write(words, 0.0, half_height + 35.0, 19.0, "white")
 }
 
-// Takes the banner's place when the day is over.
-pub fn draw_last_word(brush: Brush, stage: Stage, day: Day) {
-  shout = if day.is_won() { "{day.heroic_word.upper_ascii()}!" } else { "Sunset!" }
+// Takes the banner's place when the day is over. `said` is the heroic word, if it was finished.
+pub fn draw_last_word(brush: Brush, stage: Stage, said: Str?) {
+  shout = if said is some(word) { "{word.upper_ascii()}!" } else { "Sunset!" }
   size = 64.0 * min(1.0, (stage.width - 110.0) / brush.width_of(shout, 64.0))
   width = brush.width_of(shout, size) + 60.0
   brush.card(
@@ -143,7 +140,7 @@ pub fn draw_last_word(brush: Brush, stage: Stage, day: Day) {
     width,
     size * 1.8,
     20.0,
-    if day.is_won() { gold } else { parchment },
+    if said is none { parchment } else { gold },
   )
   brush.write(shout, 0.0, size * 0.06, size, ink)
 }

@@ -1,5 +1,6 @@
 // Puts the drawings together, from back to front.
 import ../rules/day { Day }
+import ../rules/sight { Sight }
 import ../rules/taunts { taunt }
 import ./banner { banner_y, draw_banner, draw_last_word, draw_stumble }
 import ./brush { Brush, mix }
@@ -75,8 +76,8 @@ fn draw_words(brush: Brush, stage: Stage, day: Day, motion: Motion) {
 
   (x, y) = banner_jolt(day, motion)
   brush.at(stage.middle() + x, banner_y(stage) + y, () => {
-    brush.at(0.0, 0.0, () => draw_stumble(brush, day), opacity: motion.shake * 12.0)
-    draw_banner(brush, stage, day, motion.seconds)
+    brush.at(0.0, 0.0, () => draw_stumble(brush, day.has_begun), opacity: motion.shake * 12.0)
+    draw_banner(brush, stage, Sight(day), motion.seconds)
   })
 }
 
@@ -89,10 +90,11 @@ fn banner_jolt(day: Day, motion: Motion) -> (F64, F64) {
 }
 
 fn draw_evening(brush: Brush, stage: Stage, day: Day, motion: Motion) {
+  said: Str? = if day.is_won() { some(day.heroic_word) } else { none }
   brush.at(
     stage.middle(),
     banner_y(stage),
-    () => draw_last_word(brush, stage, day),
+    () => draw_last_word(brush, stage, said),
     scale: mix(0.7, 1.0, motion.dusk(0.0, 0.3)),
     turn: -0.04,
     opacity: 1.0 - motion.dusk(2.2, 2.7),
