@@ -1,4 +1,5 @@
 import ./art/lettering { CanvasLettering, Lettering }
+import ./art/scene { draw_scene, draw_title_scene }
 import ./controls { Controls }
 import ./game
 import ./hud { Hud }
@@ -7,6 +8,9 @@ import ./pause { Pause }
 import ./picture { Picture }
 import ./recital { Recital }
 import ./title { QuestMenu, Title }
+
+// What may be written on the canvas during a day is claimed in `draw_scene`.
+claim never uses Lettering except [draw_scene, draw_title_scene]
 
 with Lettering = CanvasLettering {}
 

@@ -1,6 +1,6 @@
 // The canvas, and the loop that moves the game on and draws it.
 import browser
-import ./art/brush { Brush }
+import ./art/brush { Brush, resize }
 import ./art/scene { draw_scene, draw_title_scene }
 import ./art/stage { Stage }
 import ./game
@@ -14,13 +14,13 @@ pub view Picture() {
 }
 
 fn animate(canvas: HTMLCanvasElement) {
-  pen = canvas.get_context("2d") else return
+  brush = Brush.on(canvas) else return
   var last_frame = await next_frame_ms()
   loop {
     now = await next_frame_ms()
     game.pass_time(now - last_frame)
     last_frame = now
-    paint(canvas, Brush { pen })
+    paint(canvas, brush)
   }
 }
 
@@ -34,12 +34,7 @@ fn paint(canvas: HTMLCanvasElement, brush: Brush) {
   (width, height) = (F64(canvas.client_width), F64(canvas.client_height))
   if width < 1.0 or height < 1.0 { return }
   sharpness = min(window.device_pixel_ratio, 2.0)
-  (across, down) = ((width * sharpness).round(), (height * sharpness).round())
-  if F64(canvas.width) != across or F64(canvas.height) != down {
-    canvas.width = across
-    canvas.height = down
-  }
-
+  resize(canvas, (width * sharpness).round(), (height * sharpness).round())
   stage = Stage(width, height)
   brush.at(0.0, 0.0, () => draw(brush, stage), scale: stage.scale * sharpness)
 }

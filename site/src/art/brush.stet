@@ -14,6 +14,16 @@ const outline_width = 2.5
 // Paths are written as they are in SVG.
 pub data Brush { pen: CanvasRenderingContext2D }
 
+pub fn Brush.on(canvas: HTMLCanvasElement) -> Brush? { Brush { pen: try canvas.get_context("2d") } }
+
+// Sets a canvas's size in pixels. That wipes it, so it's only done when the size changes.
+pub fn resize(canvas: HTMLCanvasElement, across: F64, down: F64) {
+  if F64(canvas.width) != across or F64(canvas.height) != down {
+    canvas.width = across
+    canvas.height = down
+  }
+}
+
 // Draws with the origin moved to a point. A `facing` of -1 mirrors the drawing.
 pub fn Brush.at(
   self,

@@ -104,7 +104,7 @@ fn draw_eyes(brush: Brush, mood: Mood, x: F64, y: F64) {
 }
 
 // Draws a speech bubble whose tail ends at the origin.
-pub fn draw_speech(brush: Brush, words: Str) {
+pub fn draw_speech(brush: Brush, words: Literal) {
   width = brush.width_of(words, 16.0) + 26.0
   brush.card(-12.0 - width, -24.0, width, 34.0, 14.0, "white")
   brush.fill("M-15-12L1 0L-17 2z", "white")

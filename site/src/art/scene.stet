@@ -7,7 +7,9 @@ import ./brush { Brush, mix }
 import ./camp { draw_camp }
 import ./foes { Mood, draw_foe, draw_speech }
 import ./fox { draw_fox }
+import ./hen { draw_pennant }
 import ./land { draw_land }
+import ./lettering { Lettering }
 import ./meadow { draw_parade, draw_runners }
 import ./motion { Motion }
 import ./road { draw_chase, draw_payout, hero_x }
@@ -20,6 +22,23 @@ pub fn draw_title_scene(brush: Brush, stage: Stage, day: Day, motion: Motion) {
 }
 
 pub fn draw_scene(brush: Brush, stage: Stage, day: Day, motion: Motion) {
+  // Only these write on the canvas, and none of them is given a word that's hidden.
+  claim never uses Lettering except [
+    draw_banner,
+    draw_pennant,
+    draw_last_word,
+    draw_speech,
+    draw_stumble,
+    draw_payout,
+  ]
+  claim before draw_banner(_, _, sight, _) { not day.is_over() and sight == Sight(day) }
+  claim before draw_pennant(_, word, _) {
+    any hen in day.yard.chickens { hen.word == word }
+  }
+
+  claim before draw_last_word(_, _, _) { day.is_over() }
+  claim if not day.is_over() { draw_banner called }
+
   draw_world(brush, stage, day, motion)
   if day.is_over() {
     draw_evening(brush, stage, day, motion)

@@ -1,7 +1,7 @@
 // What the foe says while being kept waiting.
 import ./day { Day }
 
-const impatience: List<Text> = [
+const impatience: List<Literal> = [
   "Is that… a chicken?",
   "Another one?",
   "I’m still here.",
@@ -12,7 +12,8 @@ const impatience: List<Text> = [
   "Ooh, get that one!",
 ]
 
-pub fn taunt(day: Day) -> Text {
+// A Literal is written in the source, so no taunt can give a word away.
+pub fn taunt(day: Day) -> Literal {
   depth = day.errands.depth()
   if depth > 0 { return impatience[min(depth, impatience.size) - 1] }
   if not day.chased_words().is_empty() { return "You were saying?" }
