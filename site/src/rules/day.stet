@@ -46,6 +46,17 @@ pub type Day {
   // The last word can only be finished while the sun is still up.
   claim if @errands.stack.is_empty() { @ms_left > 0 }
   claim if not @errands.stack.is_empty() { @errands.stack[0].word == @heroic_word }
+  // No hen is chased twice, and one that has been chased doesn't run past again.
+  claim every later, deed in @deeds {
+    if deed is :chased(word, _, _) { not was_chased(word, @deeds[..later]) }
+  }
+  claim every chicken in @yard.chickens { not was_chased(chicken.word, @deeds) }
+  // So no running hen shows the word of one that's waiting to be resumed.
+  claim every depth in 1..@errands.stack.size { was_chased(@errands.stack[depth].word, @deeds) }
+
+spec fn was_chased(word: Word, deeds: [Deed]) -> Bool {
+  any deed in deeds { deed is :chased(chased, _, _) and chased == word }
+}
 
 pub fn Day.new(quest: Quest, seed: Int) -> Day {
   claim result.errands.stack == [Errand { word: result.heroic_word, typed: 0 }]
@@ -226,6 +237,10 @@ pub fn Day.pass_time(edit self, ms: Int) {
 }
 
 pub fn Day.chased_words(self) -> List<Word> {
+  claim every deed in @deeds {
+    if deed is :chased(word, _, _) { result.has(word) }
+  }
+
   @deeds.filter_map(deed => if deed is :chased(word, _, _) { some(word) } else { none })
 }
 

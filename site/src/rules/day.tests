@@ -151,3 +151,16 @@ test "the bard won't be asked when that would take the last of the light" {
   day.pass_time(55_000)
   expect not day.ask_bard() and not day.is_over()
 }
+
+// There are few words for "k", so a hen that could come again soon would.
+test "a hen that has been chased never comes again" (seed: Int) {
+  word: Word = "k".repeat(30)
+  var day = Day { ..Day(:troll, seed), heroic_word: word, errands: Errands(word) }
+  for _ in 0..8 {
+    play(edit day, "k")
+    for _ in 0..5 { day.pass_time(200) }
+    if day.chase() { play(edit day, day.errands.stack[1].word) }
+  }
+
+  expect day.caught_words().sorted() == ["kazoo", "kettle", "kipper", "kitten", "knees"]
+}

@@ -20,6 +20,8 @@ pub type Yard { pub readonly chickens: List<Chicken> }
   claim every i, a in @chickens {
     every j, b in @chickens { i == j or (a.initial() != b.initial() and a.lane != b.lane) }
   }
+  claim @chickens.size <= 3
+  claim every chicken in @chickens { 0 <= chicken.lane < 3 and chicken_words.has(chicken.word) }
 
 pub fn Yard.new() -> Yard {
   claim result.chickens.is_empty()
@@ -64,6 +66,13 @@ fn near_letters(active: Errand) -> [u8] {
 }
 
 fn Yard.free_lane(self) -> Int? {
+  claim match result {
+    some(lane) => @chickens.size < 3
+      and 0 <= lane < 3
+      and every chicken in @chickens { chicken.lane != lane }
+    none => @chickens.size == 3
+  }
+
   for lane in 0..lane_count {
     if @chickens.all(chicken => chicken.lane != lane) { return lane }
   }

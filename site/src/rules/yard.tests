@@ -36,6 +36,9 @@ test "every opening of every word has a chicken to match it" {
 }
 
 expect Set.of(chicken_words).size == chicken_words.size
+
+// A running hen would give away a hidden heroic word that she shared.
+expect Quest.all.all(quest => quest.heroic_words().all(word => not chicken_words.has(word)))
 expect chicken_words.all(word => Quest.all.any(quest => quest.suits(word)))
 
 test "a chicken dawdles when it's in reach, and bolts when its letter has gone by" {
