@@ -53,6 +53,32 @@ pub type Day {
   claim every chicken in @yard.chickens { not was_chased(chicken.word, @deeds) }
   // So no running hen shows the word of one that's waiting to be resumed.
   claim every depth in 1..@errands.stack.size { was_chased(@errands.stack[depth].word, @deeds) }
+  // Whatever is done to a day, even by a method that's added later:
+  claim every method { @quest == old @quest and @heroic_word == old @heroic_word }
+  claim every method { keeps_suspended_words(old @errands.stack, @errands.stack) }
+  claim every method { @ms_left <= old @ms_left and @eggs >= old @eggs }
+  claim every method {
+    @eggs == old @eggs or @errands.stack.size < old @errands.stack.size
+  }
+  claim every method {
+    if old @is_over() { identical(self, old self) }
+  }
+
+// The words under the active one stay just as they were, and in order. The active word may gain one
+// letter, and leaves the stack only by its last. It can't move in the step that suspends it.
+spec fn keeps_suspended_words(before: [Errand], after: [Errand]) -> Bool {
+  if before.is_empty() { return after.is_empty() }
+  top = before.size - 1
+  if after.size == top {
+    after == before[..top] and before[top].typed == before[top].word.size - 1
+  } else if after.size == top + 1 {
+    after[..top] == before[..top]
+      and after[top].word == before[top].word
+      and before[top].typed <= after[top].typed <= before[top].typed + 1
+  } else {
+    after.size == top + 2 and after[..top + 1] == before and after[top + 1].typed == 0
+  }
+}
 
 spec fn was_chased(word: Word, deeds: [Deed]) -> Bool {
   any deed in deeds { deed is :chased(chased, _, _) and chased == word }
@@ -68,9 +94,17 @@ pub fn Day.new(quest: Quest, seed: Int) -> Day {
   Day { quest, heroic_word, errands, yard: Yard(), ms_left: quest.daylight_ms, rng }
 }
 
-pub fn Day.is_won(self) -> Bool { @errands.stack.is_empty() }
+pub fn Day.is_won(self) -> Bool {
+  claim result == (@errands.stack.size == 0)
 
-pub fn Day.is_over(self) -> Bool { @is_won() or @ms_left == 0 }
+  @errands.stack.is_empty()
+}
+
+pub fn Day.is_over(self) -> Bool {
+  claim result == (@errands.stack.size == 0 or @ms_left <= 0)
+
+  @is_won() or @ms_left == 0
+}
 
 pub type Outcome = ignored | stumbled | advanced | caught(eggs: Int) | won
 
@@ -127,7 +161,7 @@ pub fn Day.type_letter(edit self, letter: u8) -> Outcome {
 }
 
 fn Day.stumble(edit self) {
-  require not @is_won()
+  require not @is_over()
 
   @just_typed = none
   if not @has_begun { return }

@@ -46,6 +46,22 @@ pub fn Yard.release(edit self, active: Errand, quest: Quest, met: [Word], edit r
       and any at in active.typed..active.word.size - 1 { active.word[at] == newcomer.word[0] }
   }
 
+  // She suits the quest, and has her whole run before her.
+  claim if result {
+    newcomer = @chickens[@chickens.size - 1]
+    quest.shortest <= newcomer.word.size <= quest.longest and newcomer.run_ms == 0
+  }
+
+  // One does come, if there's room and the list has a word for one of the next five letters.
+  claim result or @chickens.size == 3 or every word in chicken_words {
+    met.has(word)
+      or not (quest.shortest <= word.size <= quest.longest)
+      or (any chicken in @chickens { chicken.word[0] == word[0] })
+      or every at in max(active.typed, 1)..min(active.typed + 5, active.word.size - 1) {
+        active.word[at] != word[0]
+      }
+  }
+
   lane = @free_lane() else return false
   near = near_letters(active)
   fitting = chicken_words.filter(word => {
@@ -88,6 +104,9 @@ pub fn Yard.single_out(edit self, letter: u8) -> Chicken? {
       and @chickens.size == old @chickens.size - 1
     none => identical(self, old self) and not @has_initial(letter)
   }
+
+  // The others run on.
+  claim every chicken in old @chickens { @chickens.has(chicken) == (chicken.word[0] != letter) }
 
   at = try @chickens.find_where(chicken => chicken.initial() == letter)
   @chickens.remove(at)
