@@ -87,6 +87,9 @@ spec fn was_chased(word: Word, deeds: [Deed]) -> Bool {
 pub fn Day.new(quest: Quest, seed: Int) -> Day {
   claim result.errands.stack == [Errand { word: result.heroic_word, typed: 0 }]
   claim result.yard.chickens.is_empty() and result.eggs == 0 and result.ms_left == quest.daylight_ms
+  claim result.quest == quest and quest.heroic_words().has(result.heroic_word)
+  claim result.deeds.is_empty() and result.just_typed is none
+  claim not result.has_begun and not result.is_from_memory
 
   var rng = random.new(seed)
   heroic_word = rng.choice(quest.heroic_words()) else panic("a quest has no heroic word")
@@ -139,6 +142,24 @@ pub fn Day.type_letter(edit self, letter: u8) -> Outcome {
   claim if @just_typed is not none { @ms_left == old @ms_left }
   claim @eggs >= old @eggs
 
+  // Once the day has begun, a wrong letter costs half a second. The page is told what was paid, and
+  // the bard what happened.
+  claim match result {
+    :ignored => true
+    :stumbled => @just_typed is none
+      and if old @has_begun {
+        @ms_left == max(old @ms_left - 500, 0) and @deeds == old @deeds + [:stumbled]
+      } else {
+        @ms_left == old @ms_left and @deeds == old @deeds
+      }
+    :advanced => @just_typed is not none and @errands.stack.size == top + 1 and @deeds == old @deeds
+    :caught(eggs) => @errands.stack.size == top
+      and top > 0
+      and @eggs == old @eggs + eggs
+      and @deeds == old @deeds + [:caught(before.word, @errands.stack[top - 1], top)]
+    :won => @errands.stack.is_empty() and @deeds == old @deeds
+  }
+
   if @is_over() { return :ignored }
   depth = @errands.depth()
   word = @errands.stack[depth].word
@@ -171,6 +192,8 @@ fn Day.stumble(edit self) {
 
 // The chicken that `chase` would go after.
 pub fn Day.chicken_in_reach(self) -> Chicken? {
+  claim if result is some(chicken) { @yard.chickens.has(chicken) }
+
   if @is_over() { return none }
   letter = try @just_typed
   @yard.chickens.first_where(chicken => chicken.initial() == letter)
@@ -202,6 +225,12 @@ pub fn Day.chase(edit self) -> Bool {
   claim @eggs == old @eggs and @ms_left == old @ms_left and @has_begun == old @has_begun
   claim every chicken in @yard.chickens { (old @yard.chickens).has(chicken) }
 
+  // The bard is told which hen it was, and where the suspended word broke off.
+  claim if result {
+    depth = @errands.stack.size - 1
+    @deeds == old @deeds + [:chased(@errands.stack[depth].word, @errands.stack[depth - 1], depth)]
+  }
+
   if @is_over() { return false }
   letter = @just_typed else return false
   chicken = @yard.single_out(letter) else return false
@@ -222,9 +251,11 @@ pub fn Day.can_ask_bard(self) -> Bool {
 
 // The bard shows a forgotten word until it's next suspended, but takes his time about it.
 pub fn Day.ask_bard(edit self) -> Bool {
-  claim result == (old @is_from_memory and not old @is_over() and old @ms_left > reminder_ms)
+  claim result == (old @is_from_memory and not old @is_over() and old @ms_left > 5000)
   claim if result {
-    not @is_from_memory and @ms_left == old @ms_left - reminder_ms
+    not @is_from_memory
+      and @ms_left == old @ms_left - 5000
+      and @deeds == old @deeds + [:forgot(@errands.stack[@errands.stack.size - 1].word)]
   } else {
     identical(self, old self)
   }
@@ -232,7 +263,7 @@ pub fn Day.ask_bard(edit self) -> Bool {
   // Asking for help never ends the day, loses the hero's place or costs an egg.
   claim @is_over() == old @is_over()
   claim identical(@yard, old @yard) and @has_begun == old @has_begun
-  claim identical(@errands, old @errands) and @eggs == old @eggs
+  claim identical(@errands, old @errands) and @eggs == old @eggs and @just_typed == old @just_typed
 
   if not @can_ask_bard() { return false }
   @ms_left -= reminder_ms
@@ -254,6 +285,7 @@ pub fn Day.pass_time(edit self, ms: Int) {
   }
 
   claim @just_typed == old @just_typed and @is_from_memory == old @is_from_memory
+  claim @deeds == old @deeds
   claim if old @is_over() {
     identical(self, old self)
   } else {
