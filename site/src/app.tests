@@ -78,3 +78,22 @@ test "nothing that's clicked or pressed at random breaks the page" {
   set_time_limit(3m)
   start().run_random_steps(40)
 }
+
+test "a frame that comes late takes only a quarter of a second of daylight" {
+  tab = start()
+  type_keys(tab, active_word(tab)[..1])
+  tab.set_frame_rate(1)
+  wait(18s)
+  expect text_of(tab, ".daylight") == "56 s"
+}
+
+test "a wrong letter can bring the sunset, and the bard" {
+  set_time_limit(2m)
+  tab = start()
+  type_keys(tab, active_word(tab)[..1])
+  wait(58s)
+  type_keys(tab, "zzzzz")
+  expect text_of(tab, ".daylight") == "0 s"
+  wait(4s)
+  expect text_of(tab, "h1") == "The sun set first"
+}

@@ -19,6 +19,9 @@ pub var today = Day(:troll, 0)
 pub var motion = Motion {}
 pub var is_new_best = false
 
+// The ballad names the words that were hidden, so it has to wait for the end of the day.
+tested claim (@screen is :dusk | :recital) == @today.is_over()
+
 live saved_records = storage.slot("records", Records {})
 pub live records = @saved_records.value
 
@@ -70,6 +73,9 @@ pub fn type_letter(letter: u8) {
 }
 
 pub fn chase() {
+  // The letter that led to a chase isn't handed on to the hen's word.
+  claim Day.type_letter never called
+
   if @screen != :playing { return }
   if not @today.chase() { return }
   @motion.show_new_word()

@@ -79,3 +79,39 @@ test "the best basket outlasts a worse day and a reload, and belongs to its own 
   tab.reload()
   expect text_of(tab, ".best") == "Not yet won | Best: {best} eggs | Not yet won"
 }
+
+test "two tabs that finish together keep each other's bests" {
+  set_time_limit(2m)
+  (troll, wizard) = (start("Face the Troll"), start("Face the Wizard"))
+  (short, long) = (active_word(troll), active_word(wizard))
+  type_keys(wizard, long[..long.size - 1])
+  type_keys(troll, short)
+  type_keys(wizard, long[long.size - 1..])
+  troll.reload()
+  expect text_of(troll, ".best") == "Best: {short.size} eggs | Best: {long.size} eggs | Not yet won"
+}
+
+test "a win is still sung when there's no room to save it" {
+  tab = start()
+  word = active_word(tab)
+  tab.set_storage_full(true)
+  type_keys(tab, word)
+  wait(4s)
+  expect text_of(tab, "h1") == "The Troll is vanquished"
+  expect text_of(tab, ".basket") == "{word.size} eggs"
+  expect text_of(tab, ".standing") == "A new best! The next star takes 120 eggs."
+}
+
+test "a long ballad can be left for a new day, whose own ballad starts from the top" {
+  set_time_limit(2m)
+  tab = start()
+  heroic = chase_next(tab)
+  type_keys(tab, active_word(tab) + heroic.rest)
+  wait(4s)
+  tab.click("Show the whole ballad")
+  expect tab.count(css(".verse")) == 5
+  tab.click("Play again")
+  type_keys(tab, active_word(tab))
+  wait(4s)
+  expect tab.count(css(".verse")) == 1
+}
