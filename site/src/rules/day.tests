@@ -164,3 +164,41 @@ test "a hen that has been chased never comes again" (seed: Int) {
 
   expect day.caught_words().sorted() == ["kazoo", "kettle", "kipper", "kitten", "knees"]
 }
+
+fn running_words(day: Day) -> List<Word> { day.yard.chickens.map(chicken => chicken.word) }
+
+test "a hen comes at once for a new word, and others follow 700 ms apart" (seed: Int) {
+  var day = Day { ..Day(:troll, seed), heroic_word: "magnanimous", errands: Errands("magnanimous") }
+  var counts = List<Int>()
+  for ms in [0, 699, 1, 699, 1] {
+    day.pass_time(ms)
+    counts.push(day.yard.chickens.size)
+  }
+
+  expect counts == [1, 1, 2, 2, 3]
+
+  // Three lanes are taken by "a", "g" and "n", so only the chase makes room.
+  play(edit day, "mag")
+  expect day.chase() and day.yard.chickens.size == 2
+  day.pass_time(0)
+  expect day.yard.chickens.size == 3
+}
+
+// How long a hen stays in sight, if the player stops after typing `letters`.
+fn stay_ms(take day: Day, hen: Word, letters: Str) -> Int {
+  let_out(edit day, hen)
+  play(edit day, letters)
+  var ms = 0
+  while running_words(day).has(hen) {
+    day.pass_time(250)
+    ms += 250
+  }
+
+  ms
+}
+
+test "a hen stays twice as long once she's in reach, and a quarter as long once she's passed" {
+  stays = ["ma", "mag", "magn"].map(letters => stay_ms(magnanimous_day(), "goose", letters))
+  expect stays == [12_000, 24_000, 3000]
+  expect stay_ms(misty_day(), "doorstep", "in") == 7000
+}

@@ -1,4 +1,6 @@
 expect [0, 11, 119, 120, 399, 400].map(eggs => stars(:troll, eggs)) == [0, 1, 1, 2, 2, 3]
+expect [199, 200, 599, 600].map(eggs => stars(:wizard, eggs)) == [1, 2, 2, 3]
+expect [299, 300, 799, 800].map(eggs => stars(:dragon, eggs)) == [1, 2, 2, 3]
 expect next_star(:wizard, 200) == 600 and next_star(:wizard, 600) is none
 
 // This player presses three keys a second, stops for a second at each new word, holds no more than
