@@ -1,4 +1,4 @@
-import test_tabs { wait }
+import test_tabs { css, wait }
 import ./player { active_word, chase_next, start, text_of, type_keys }
 
 with test_tabs
@@ -21,7 +21,7 @@ test "capitals count, but shortcuts, digits and a held key's repeats don't" {
   tab = start()
   word = active_word(tab)
   tab.press("shift+{word[..1]}")
-  tab.press("ctrl+{word[1..2]}")
+  for modifier in ["ctrl", "alt", "meta"] { tab.press("{modifier}+{word[1..2]}") }
   expect active_word(tab) == word[..1].upper_ascii() + word[1..]
 
   tab.key_down(word[1..2])
@@ -91,9 +91,23 @@ test "a wrong letter can bring the sunset, and the bard" {
   set_time_limit(2m)
   tab = start()
   type_keys(tab, active_word(tab)[..1])
-  wait(58s)
+  wait(49s)
+  expect tab.count(css(".late")) == 0
+  wait(9s)
+  expect tab.count(css(".late")) == 1
   type_keys(tab, "zzzzz")
   expect text_of(tab, ".daylight") == "0 s"
   wait(4s)
   expect text_of(tab, "h1") == "The sun set first"
+}
+
+test "starting over brings other words" {
+  tab = start()
+  words = List.filled_by(6, _ => {
+    tab.press("escape")
+    tab.click("Start over")
+    active_word(tab)
+  })
+
+  expect Set.of(words).size > 1
 }

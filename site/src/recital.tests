@@ -115,3 +115,16 @@ test "a long ballad can be left for a new day, whose own ballad starts from the 
   wait(4s)
   expect tab.count(css(".verse")) == 1
 }
+
+test "the verdict's stars go by the quest's own goals" {
+  set_time_limit(2m)
+  tab = start("Face the Dragon")
+  var owed = ""
+  for _ in 0..4 { owed = chase_next(tab).rest + owed }
+  type_keys(tab, active_word(tab) + owed)
+  wait(4s)
+
+  // This many eggs would be worth two stars from the Troll.
+  eggs = text_of(tab, ".basket").cut(' ').0.to_int() else panic("the basket has no number")
+  expect 120 <= eggs < 300 and tab.name_of(css(".stars")) == "1 of 3 stars"
+}

@@ -59,7 +59,12 @@ fn pluck(frequency: F64, delay: F64, length: F64) {
 
 // A tone that slides from one frequency to another as it dies away. Its times are in seconds.
 fn tone(wave: OscillatorType, from: F64, to: F64, delay: F64, length: F64, loudness: F64) {
-  if @is_muted { return }
+  claim if old @is_muted { ring never called }
+
+  if not @is_muted { ring(wave, from, to, delay, length, loudness) }
+}
+
+fn ring(wave: OscillatorType, from: F64, to: F64, delay: F64, length: F64, loudness: F64) {
   if @audio is none and window.supports("AudioContext") { @audio = AudioContext() }
   context = @audio else return
   start = context.current_time + delay

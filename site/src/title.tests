@@ -38,3 +38,9 @@ test "the menu gives each quest its stars, and survives records that can't be re
   tab.reload()
   expect text_of(tab, ".best") == "Not yet won | Not yet won | Not yet won"
 }
+
+test "the quest that has the focus is the one that's shown" {
+  tab = open_tab("/")
+  tab.focus("Face the Dragon")
+  expect text_of(tab, ".chosen strong") == "Face the Dragon"
+}

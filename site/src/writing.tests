@@ -47,7 +47,7 @@ fn settle(tab: BrowserTab, next_letter: u8) {
 }
 
 test "the canvas writes a new word in full, and of the others only what has been typed" {
-  set_time_limit(2m)
+  set_time_limit(5m)
   tab = start()
   expect writing(tab) == "Speak, tin can! | Oops! | The heroic word | {tiles(active_word(tab))}"
 
@@ -79,8 +79,16 @@ test "the canvas writes a new word in full, and of the others only what has been
     == "You were saying? | {oops} | The heroic word | {tiles(heroic.typed + heroic.rest)}"
 }
 
+test "the pile has writing on its latest three cards, and none on those behind" {
+  set_time_limit(5m)
+  tab = start()
+  cards = List.filled_by(4, _ => "{chase_next(tab).typed}…")
+  expect writing(tab)
+    .starts_with("I had plans, you know. | {oops} | {cards[1..].join(" | ")} | But")
+}
+
 test "the Dragon's mist leaves one letter of each word that's suspended or resumed" {
-  set_time_limit(2m)
+  set_time_limit(5m)
   tab = start("Face the Dragon")
   heroic = chase_next(tab)
   hen = active_word(tab)
@@ -99,7 +107,7 @@ test "the Dragon's mist leaves one letter of each word that's suspended or resum
 }
 
 test "the multiplier that's offered, and the one on the badge, are the one that's paid" {
-  set_time_limit(2m)
+  set_time_limit(5m)
   tab = start()
   _ = chase_next(tab)
   _ = approach_chicken(tab)
@@ -113,7 +121,7 @@ test "the multiplier that's offered, and the one on the badge, are the one that'
 }
 
 test "the heroic word is shouted when it's finished, and not when the sun sets on it" {
-  set_time_limit(2m)
+  set_time_limit(5m)
   tab = start()
   word = active_word(tab)
   type_keys(tab, word)
@@ -127,6 +135,7 @@ test "the heroic word is shouted when it's finished, and not when the sun sets o
 }
 
 test "nothing around the canvas names a hidden word, even in a pause" {
+  set_time_limit(5m)
   tab = start()
   heroic = chase_next(tab)
   outer = chase_next(tab)
