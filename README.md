@@ -33,40 +33,67 @@ in the browser, and earns up to three stars.
 - A resumed word shows the letters already typed, and blanks for the rest. In the Dragon's mist it
   shows only the last letter typed. New hens still match its hidden letters, which is a small hint.
 - The sun waits for the first right letter. If the day is won early, it hurries down for the bard.
+- A frame that comes late takes at most a quarter of a second of daylight.
 - At most three hens run at once, and none is chased twice in a day.
 
 ## What's proved
 
-These hold for every game, of the code in site/src/rules.
+These hold for every game, of the code in site/src/rules. They say nothing of a call that panics.
 
 - **Suspended words resume at the exact letter where they stopped, latest first.** A chase puts one
-  word on top of the stack, and finishing takes that one off. No letter, chase, reminder or passing
-  of time changes a word underneath.
+  word on top of the stack, and finishing takes that one off. Nothing changes a word underneath, and
+  that binds any method that's added to `Day`.
 - **One keystroke never advances two words.** A right letter advances the active word by one letter,
-  and any other advances nothing.
+  and any other advances nothing. That the page hands each key over just once is only tested.
 - **A hen can be chased exactly when her first letter is the right letter just typed,** while the day
   lasts. One letter starts at most one chase, and no two running hens share a first letter.
 - **Every hen comes from the built-in list, and matches a letter still ahead in the active word** when
-  she appears. That letter isn't just the word's last, which would leave nothing to suspend. That
-  hens do keep coming is only tested.
-- **A resumed word's tiles hold none of its untyped letters,** until the bard is asked. Nor do a
-  suspended word's. Drawing those tiles is only tested.
-- **A finished word pays its length times its multiplier,** and nothing else changes the eggs.
+  she appears. That letter isn't just the word's last, which would leave nothing to suspend. The yard
+  lets one out when it's asked to, if it has room and a word that fits. When it's asked, and how long
+  she stays, are only tested.
+- **At most three hens run at once, and none is chased twice in a day.** So no running hen carries a
+  suspended hen's word. That none carries a heroic word is tested, on the whole list.
+- **A suspended or resumed word's tiles show the letters typed, and no others.** Against the Dragon
+  they show only the last of those. Asking the bard shows all of the active word. On a word that's in
+  view, the tiles with an egg are just those from which a running hen could yet be chased.
+- **A finished word pays its length times its multiplier,** and nothing else changes the eggs. The
+  banner is given that same multiplier, for the active word and for a chase that's on offer.
 - **Nothing can be typed after sunset,** and a day with a word left over scores nothing. A right
-  letter costs no daylight, and asking the bard never ends the day.
+  letter costs no daylight, and a wrong one half a second once the day has begun. The bard takes five
+  seconds, and asking him never ends the day.
+- **The day notes each chase, catch and reminder for the bard,** and each stumble that costs daylight,
+  in order. Making a ballad of those notes is only tested.
 - **Adding a score never lowers a best,** or changes another quest's. Saving it is only tested.
+
+These are about the page, and trust Stet's model of one, which is experimental.
+
+- **The banner can't give away a hidden letter.** It's drawn from a `Sight`, which stays the same
+  whatever the hidden letters are, given the same running hens and the same owner of the active hen.
+  Those two are hints that the game does give, like a word's length.
+- **Nothing else on the canvas is given a hidden word to write.** While the day lasts, the other
+  writing is the running hens' pennants, a fixed taunt, a payout and the cost of a stumble. This covers
+  what's written through the `Lettering` port. package.stet keeps the canvas's pen to four files that
+  aren't given the day, and keeps the game's state from all the drawings.
+- **A hen's banner writes its multiplier,** and **a muted tone plays nothing.**
+
+No proof says where writing goes, or whether it can be seen.
 
 ## What's only tested
 
-- Whole days, against a plain model, and a steady simulated typist who has to be able to earn three
-  stars on each quest.
-- The ballad, the stars, the advice, and the cost of a wrong letter.
-- The page: keys, touch, pausing, saved records, and the figures that it shows. The tests read the
-  sun, the tiles, the egg marks, the pile of words and the lit pennant back from the canvas's pixels.
+- Whole days, against a plain model of the letters owed, and against a diary of the keys, with which
+  the basket, the utterance and every couplet have to agree. A steady simulated typist has to be able
+  to earn three stars on each quest.
+- The stars, the advice, the hens' pace, and that each quest is harder than the last.
+- The writing on the canvas. The tests compare all that a frame writes with what it should, for new,
+  suspended and resumed words, in the mist, and at the day's end. They read the sun, the tiles, the
+  egg marks, the pile of words and the lit pennant back from its pixels.
+- The rest of the page: keys, touch, pausing, late frames, saved records, the figures that it shows,
+  and that its text names no hidden word. After every event in those tests, a `tested claim` checks
+  that dusk and the ballad come just when the day is over.
 
-The characters and the writing on the canvas were checked by eye. The sounds are played in the tests,
-but nobody has listened to them. The words are repeated as text for screen readers, which hasn't been
-tried with one.
+The characters and the layout were checked by eye. The sounds are played in the tests, but nobody has
+listened to them. The words are repeated as text for screen readers, which hasn't been tried with one.
+Hiding the tab is tested, but not the pause when a window that's still in view loses the focus.
 
 ## The code
 
