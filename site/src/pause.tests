@@ -62,3 +62,13 @@ test "leaving the tab as the sun goes down pauses nothing, and the bard still co
   expect text_of(tab, "h1") == "The Troll is vanquished"
   expect not tab.is_visible("The hens will wait")
 }
+
+test "an Escape that's held down pauses the day, and leaves it paused" {
+  tab = start()
+  type_keys(tab, active_word(tab)[..1])
+  tab.key_down("escape")
+  tab.key_repeat("escape")
+  tab.key_up("escape")
+  wait(5s)
+  expect tab.is_visible("The hens will wait") and text_of(tab, ".daylight") == "60 s"
+}

@@ -128,3 +128,13 @@ test "the verdict's stars go by the quest's own goals" {
   eggs = text_of(tab, ".basket").cut(' ').0.to_int() else panic("the basket has no number")
   expect 120 <= eggs < 300 and tab.name_of(css(".stars")) == "1 of 3 stars"
 }
+
+test "a Space that's been held since dusk doesn't throw the ballad away" {
+  tab = start()
+  type_keys(tab, active_word(tab))
+  tab.key_down("space")
+  wait(4s)
+  tab.key_repeat("space")
+  tab.key_up("space")
+  expect text_of(tab, "h1") == "The Troll is vanquished"
+}

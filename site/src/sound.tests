@@ -13,3 +13,11 @@ test "muting is remembered, and the button doesn't keep the keys" with test_tabs
   tab.reload()
   expect tab.attribute("Mute", "aria-pressed") == "true"
 }
+
+test "a Space that comes just after the day's end doesn't turn the sound back on" with test_tabs {
+  tab = start()
+  tab.click("Mute")
+  type_keys(tab, active_word(tab))
+  tab.press("space")
+  expect tab.attribute("Mute", "aria-pressed") == "true"
+}
