@@ -1,4 +1,4 @@
-import test_tabs { css, wait }
+import test_tabs { BrowserTab, css, wait }
 import ./player { active_word, chase_next, start, text_of, type_keys }
 
 with test_tabs
@@ -110,4 +110,52 @@ test "starting over brings other words" {
   })
 
   expect Set.of(words).size > 1
+}
+
+const game_keys = ["a", "space", "?", "escape"]
+
+// Someone who has clicked Mute has left the focus on a button, which a stray key could press.
+fn start_on_mute_button() -> BrowserTab {
+  tab = start()
+  tab.click("Mute")
+  tab
+}
+
+type Interruption = nothing | pause | ballad
+
+fn expect_repeat_to_do_nothing(key: Str, interruption: Interruption) {
+  tab = start_on_mute_button()
+  if interruption == :ballad { type_keys(tab, active_word(tab)) }
+  tab.key_down(key)
+  match interruption {
+    :nothing => {}
+    :pause => {
+      tab.hide()
+      tab.show()
+    }
+    :ballad => wait(4s)
+  }
+
+  before = tab.screen()
+  tab.key_repeat(key)
+  tab.key_up(key)
+  expect (key, interruption, tab.screen()) == (key, interruption, before)
+  tab.close()
+}
+
+test "a held key does no more than its first press, whatever has come up since" {
+  set_time_limit(5m)
+  for interruption in Interruption.all {
+    for key in game_keys { expect_repeat_to_do_nothing(key, interruption) }
+  }
+}
+
+test "no key of the game does anything at dusk" {
+  tab = start_on_mute_button()
+  type_keys(tab, active_word(tab))
+  before = tab.screen()
+  for key in game_keys {
+    tab.press(key)
+    expect (key, tab.screen()) == (key, before)
+  }
 }
