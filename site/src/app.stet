@@ -27,7 +27,7 @@ view Page() {
     </div>
     if game.screen == :title { <QuestMenu/> }
     if game.screen is :playing | :paused { <Controls/> }
-    if game.screen == :paused { <Pause/> }
+    if game.screen == :paused { <Pause on.key={press(value)}/> }
   </main>
 }
 
@@ -44,12 +44,13 @@ fn command_for(key: Str) -> Command? {
 }
 
 fn press(event: KeyEvent) {
-  if game.screen != :playing or event.ctrl or event.meta or event.alt { return }
+  if event.ctrl or event.meta or event.alt { return }
   command = command_for(event.key) else return
-  event.prevent_default()
 
-  // A key that's held down is still only one keystroke.
-  if event.repeat { return }
+  // Left to the browser, Space would press a button and Escape would end a pause. A key that's held
+  // down is still only one keystroke, whatever has come up since.
+  if event.repeat or game.screen is :playing | :dusk { event.prevent_default() }
+  if event.repeat or game.screen != :playing { return }
   match command {
     :letter(letter) => game.type_letter(letter)
     :chase => game.chase()

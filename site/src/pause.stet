@@ -1,8 +1,9 @@
 import widgets/dialog
 import ./game
 
-pub view Pause() {
-  <dialog.Dialog aria-label="Paused" on.close={game.resume()}>
+// A keydown never leaves a dialog, so `on.key` hands it to the page.
+pub view Pause(on.key: KeyEvent) {
+  <dialog.Dialog aria-label="Paused" on.close={game.resume()} on.keydown={on.key(event)}>
     <h2>"The hens will wait"</h2>
     <p>"So will the sun. The {game.today.quest.foe} is used to it."</p>
     <div class="row">
