@@ -1,4 +1,4 @@
-import test_tabs { wait }
+import test_tabs { becomes_true, wait }
 import ./player { active_word, approach_chicken, chase_next, start, text_of, type_keys }
 
 with test_tabs
@@ -40,6 +40,15 @@ test "leaving the tab pauses the day" {
   wait(2s)
   tab.click("Carry on")
   expect text_of(tab, ".daylight") == "60 s"
+}
+
+// Tab takes the focus from the page's last control to the browser's own, which blurs the window.
+test "a window that loses the focus pauses the day, though it's still in view" {
+  tab = start()
+  tab.focus("Mute")
+  expect not tab.is_visible("The hens will wait")
+  tab.press("tab")
+  expect becomes_true(20s, () => tab.is_visible("The hens will wait"))
 }
 
 test "starting over drops the suspended words, and the keys still work" {
