@@ -202,3 +202,9 @@ test "a hen stays twice as long once she's in reach, and a quarter as long once 
   expect stays == [12_000, 24_000, 3000]
   expect stay_ms(misty_day(), "doorstep", "in") == 7000
 }
+
+test "a hen doesn't bolt while she's waiting for the last letter of another hen's word" {
+  var day = magnanimous_day()
+  play(edit day, "mag(go", ["goose"])
+  expect stay_ms(day, "elbow", "") == 12_000
+}

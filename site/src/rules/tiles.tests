@@ -48,3 +48,12 @@ test "the letters ahead that have a chicken are marked" {
   // The first "a" has gone by, and the "s" ends the word.
   expect marks.join("") == "....^......"
 }
+
+test "a hen's last letter has an egg, if another hen can be chased from it" {
+  var day = magnanimous_day()
+  play(edit day, "mag(goos", ["goose"])
+  let_out(edit day, "elbow")
+  has_egg = active_tiles(day)[4].has_chicken
+  play(edit day, "e")
+  expect day.chase() and has_egg
+}
