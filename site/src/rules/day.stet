@@ -2,6 +2,7 @@
 import random { Rng }
 import ./errands { Errand, Errands, Word }
 import ./quests { Quest }
+import ./tiles { active_tiles }
 import ./words { chicken_words }
 import ./yard { Chicken, Yard }
 
@@ -134,6 +135,11 @@ pub fn Day.type_letter(edit self, letter: u8) -> Outcome {
   claim @is_from_memory == (old @is_from_memory or @errands.stack.size <= top)
 
   claim identical(@yard, old @yard)
+
+  // On a word that's in view, a letter had an egg exactly if typing it has brought a hen in reach.
+  claim if result is :advanced | :caught(_) | :won and not old @is_from_memory {
+    active_tiles(old self)[before.typed].has_chicken == (@chicken_in_reach() is not none)
+  }
 
   // A letter is ignored only after sunset or the last word, whatever `is_over` says.
   claim (result == :ignored) == (old @ms_left == 0 or old @errands.stack.is_empty())

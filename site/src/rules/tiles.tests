@@ -57,3 +57,45 @@ test "a hen's last letter has an egg, if another hen can be chased from it" {
   play(edit day, "e")
   expect day.chase() and has_egg
 }
+
+// The hen that Space would chase after each of the active word's remaining letters.
+fn hens_ahead(take day: Day) -> List<Text?> {
+  active = copy day.errands.stack[day.errands.depth()]
+  var hens = List<Text?>()
+  for letter in active.word.bytes[active.typed..] {
+    _ = day.type_letter(letter)
+    hens.push(day.chicken_in_reach().map(hen => "{hen.word}"))
+  }
+
+  hens
+}
+
+fn expect_hens_as_marked(day: Day) {
+  hens = hens_ahead(day)
+  if not day.is_from_memory {
+    marks = active_tiles(day).filter(tile => not tile.is_typed).map(tile => tile.has_chicken)
+    expect marks == hens.map(hen => hen is not none)
+  }
+
+  var later = copy day
+  later.pass_time(100)
+  for hen in day.yard.chickens {
+    run_ms = later.yard.chickens.first_where(other => other.word == hen.word)?.run_ms else continue
+    is_wanted = hens.has(some("{hen.word}")) or day.chicken_in_reach() == hen
+    expect (run_ms - hen.run_ms <= 100) == is_wanted
+  }
+}
+
+test "eggs mark the chases that typing on would offer, and only the other hens bolt" (
+  quest: Quest,
+  seed: Int,
+) {
+  var day = Day(quest, seed)
+  loop {
+    day.pass_time(400)
+    if day.is_over() { return }
+    if day.errands.depth() < 4 and day.chase() { continue }
+    expect_hens_as_marked(day)
+    _ = day.type_letter(day.errands.stack[day.errands.depth()].next_letter())
+  }
+}
