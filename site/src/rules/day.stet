@@ -300,10 +300,10 @@ pub fn Day.pass_time(edit self, ms: Int) {
 
   if @is_over() { return }
   if @has_begun { @ms_left = max(@ms_left - ms, 0) }
-  active = @errands.stack[@errands.depth()]
-  @yard.run(ms, @quest, @just_typed, active.openings())
+  @yard.run(ms, @quest, @just_typed, @errands.chances())
   @ms_to_release -= ms
   if @ms_to_release > 0 { return }
+  active = @errands.stack[@errands.depth()]
   was_released = @yard.release(active, @quest, @chased_words(), edit @rng)
   @ms_to_release = if was_released { release_gap_ms } else { release_gap_ms / 4 }
 }

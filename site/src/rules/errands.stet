@@ -37,6 +37,15 @@ pub fn Errands.depth(self) -> Int {
 
 pub fn Errands.letters_left(self) -> Int { @stack.sum(errand => errand.letters_left()) }
 
+// The letters of the active word from which a chase could still start. A hen's last letter is one
+// of them, since the word under hers is there to be suspended again.
+pub fn Errands.chances(self) -> [u8] {
+  require not @stack.is_empty()
+
+  active = @stack[@depth()]
+  if @depth() == 0 { active.openings() } else { active.word.bytes[active.typed..] }
+}
+
 // Suspends the active word where it is, and starts another from its first letter.
 pub fn Errands.interrupt(edit self, word: Word) {
   claim @stack == old @stack + [Errand { word, typed: 0 }]

@@ -36,10 +36,12 @@ pub fn active_tiles(day: Day) -> List<Tile> {
   claim if day.is_from_memory { is_remembered(result, active, day.quest) }
 
   // On a word that's in view, an egg marks just the letters from which a chase could yet start.
+  // The heroic word's last letter ends the day, so it has none.
   claim if not day.is_from_memory {
     every at, tile in result {
       tile.has_chicken
-        == (active.typed <= at < active.word.size - 1
+        == (at >= active.typed
+          and (at < active.word.size - 1 or day.errands.stack.size > 1)
           and any chicken in day.yard.chickens { chicken.word[0] == active.word[at] })
     }
   }
@@ -48,8 +50,8 @@ pub fn active_tiles(day: Day) -> List<Tile> {
   if day.is_from_memory { return remembered_tiles(errand, day.quest.is_misty) }
   List.filled_by(errand.word.size, at => {
     letter = errand.word[at]
-    is_opening = errand.typed <= at < errand.word.size - 1
-    has_chicken = is_opening and day.yard.has_initial(letter)
+    is_chance = errand.typed <= at < errand.typed + day.errands.chances().size
+    has_chicken = is_chance and day.yard.has_initial(letter)
     Tile { letter, is_typed: at < errand.typed, has_chicken }
   })
 }

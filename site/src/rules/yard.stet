@@ -114,7 +114,7 @@ pub fn Yard.single_out(edit self, letter: u8) -> Chicken? {
 
 // Moves the chickens along. One that can be chased right now dawdles, which leaves time to decide.
 // One whose letter isn't coming bolts, which frees its lane.
-pub fn Yard.run(edit self, ms: Int, quest: Quest, just_typed: u8?, openings: [u8]) {
+pub fn Yard.run(edit self, ms: Int, quest: Quest, just_typed: u8?, chances: [u8]) {
   claim every chicken in @chickens {
     any earlier in old @chickens { earlier.word == chicken.word }
   }
@@ -122,7 +122,7 @@ pub fn Yard.run(edit self, ms: Int, quest: Quest, just_typed: u8?, openings: [u8
   for edit chicken in @chickens {
     chicken.run_ms += if just_typed == chicken.initial() {
       ms / 2
-    } else if openings.has(chicken.initial()) {
+    } else if chances.has(chicken.initial()) {
       ms
     } else {
       ms * 4
