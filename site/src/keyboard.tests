@@ -1,16 +1,7 @@
-import test_tabs { BrowserTab, css, open_blank_tab, role, wait }
-import ./player { active_word, start, text_of }
+import test_tabs { BrowserTab, css, role, wait }
+import ./player { active_word, open_phone, start, text_of }
 
 with test_tabs
-
-fn open_phone(width: Int, height: Int) -> BrowserTab {
-  tab = open_blank_tab()
-  tab.add_touch_screen()
-  tab.resize(width, height)
-  tab.visit("/")
-  tab.set_frame_rate(5)
-  tab
-}
 
 fn tap_keys(tab: BrowserTab, letters: Str) {
   for letter in letters.chars { tab.tap(role(:button, "{letter}")) }

@@ -1,5 +1,5 @@
 // What the page's tests do as a player, and what they read from the page.
-import test_tabs { BrowserTab, css, open_tab, wait }
+import test_tabs { BrowserTab, css, open_blank_tab, open_tab, wait }
 
 pub fn start(quest: Str = "Face the Troll") -> BrowserTab {
   tab = open_tab("/")
@@ -8,6 +8,15 @@ pub fn start(quest: Str = "Face the Troll") -> BrowserTab {
   tab.set_frame_rate(5)
   tab.resize(900, 560)
   tab.click(quest)
+  tab
+}
+
+pub fn open_phone(width: Int, height: Int) -> BrowserTab {
+  tab = open_blank_tab()
+  tab.add_touch_screen()
+  tab.resize(width, height)
+  tab.visit("/")
+  tab.set_frame_rate(5)
   tab
 }
 
