@@ -40,3 +40,56 @@ test "a phone on its side shows the couplet that's being sung" {
   reach_ballad(tab)
   expect shows_whole(tab, ".verse:last-of-type", ".scroll")
 }
+
+// What's left of phones, either way up, once the browser has its bars, and then larger screens. A
+// computer's window is as small as these when it's zoomed.
+fn windows() -> List<(Int, Int)> {
+  var sizes: List<(Int, Int)> = [(600, 500), (700, 560), (768, 950), (1024, 600), (1920, 950)]
+  for width in [568, 640, 740, 932] {
+    for height in [260, 320, 380, 440] { sizes.push((width, height)) }
+  }
+
+  for width in [320, 360, 430] {
+    for height in [480, 560, 740] { sizes.push((width, height)) }
+  }
+
+  sizes
+}
+
+// Each part is a selector, and the frame that it has to be inside.
+fn expect_to_fit_every_window(tab: BrowserTab, parts: [(Str, Str)]) {
+  var cut_off = List<Text>()
+  for (width, height) in windows() {
+    tab.resize(width, height)
+    for (selector, frame) in parts {
+      if not shows_whole(tab, selector, frame) { cut_off.push("{selector} at {width}×{height}") }
+    }
+  }
+
+  expect cut_off == []
+}
+
+test "the title fits every window" {
+  set_time_limit(3m)
+  expect_to_fit_every_window(open_phone(360, 640), [("h1, .how", ".stage"), ("button", "main")])
+}
+
+test "a day's controls and its pause fit every window" {
+  set_time_limit(3m)
+  tab = open_phone(360, 640)
+  tab.tap("Face the Dragon")
+  expect_to_fit_every_window(tab, [("button, .chip, .coach", "main")])
+  tab.tap("Pause")
+  expect_to_fit_every_window(tab, [("dialog", "main"), ("dialog button", "dialog")])
+}
+
+test "the verdict, the couplet that's being sung and the buttons fit every window" {
+  set_time_limit(3m)
+  tab = open_phone(360, 640)
+  reach_ballad(tab)
+  expect_to_fit_every_window(tab, [
+    (".recital", "main"),
+    ("header, .scroll, footer button", ".recital"),
+    (".verse:last-of-type", ".scroll"),
+  ])
+}
