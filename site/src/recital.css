@@ -43,12 +43,21 @@ footer { display: flex; flex-wrap: wrap; gap: 0.6em; padding: 0.8em 1.5em; backg
 
 /* This is the shape at which Stage.campfire moves to the middle. */
 @container (aspect-ratio <= 1.25) {
-  .recital { inset: 4px 4px min(28cqh, 42cqw); width: auto; font-size: clamp(14px, 2.2cqw, 20px); }
+  .recital { inset: 4px 4px clamp(4px, 100cqh - 430px, min(28cqh, 42cqw)); width: auto; font-size: clamp(14px, 2.2cqw, 20px); }
   header, .scroll, footer { padding-inline: 1em; }
   h1 { margin-inline-end: 30px; font-size: 1.3em; }
   .tally { column-gap: 0.7em; font-size: 0.9em; }
   footer { gap: 6px; }
   footer button { flex: auto; padding-inline: 8px; font-size: 14px; }
+}
+
+/* On a phone on its side, the verdict and the buttons make room for the verses. */
+@container (aspect-ratio > 1.25) and (height < 480px) {
+  .recital { inset: 4px auto 4px 4px; width: max(60%, 410px); font-size: 14px; }
+  header, .scroll, footer { padding: 0.4em 1em; }
+  h1 { margin-bottom: 0.15em; font-size: 1.2em; }
+  .tally, .standing { margin: 0; font-size: 0.85em; }
+  footer button { min-height: 34px; padding-block: 0; font-size: 14px; }
 }
 
 @media (prefers-reduced-motion: reduce) {

@@ -50,3 +50,17 @@ nav small { font-size: 14px; font-weight: normal; color: var(--ink); }
   nav small { display: block; font-size: 11px; line-height: 1.3; }
   nav .best { display: grid; gap: 1px; justify-items: center; margin-top: 4px; }
 }
+
+/* On a phone on its side, the name and the menu make room for the rules. */
+@media (height < 480px) and (orientation: landscape) {
+  h1 { font-size: 2.2em; }
+  h1 small { display: inline; font-size: 1em; }
+  .how { padding-block: 0.4em 0.5em; }
+  .example { font-size: 1.3em; }
+  ol { line-height: 1.35; }
+  nav { gap: 8px; padding: 6px 8px 8px; }
+  nav button { padding: 4px; }
+  nav strong { max-width: none; font-size: 16px; line-height: 1.15; }
+  nav small { display: block; font-size: 11px; line-height: 1.3; }
+  nav .best { display: flex; gap: 0.5em; margin-top: 0; }
+}
