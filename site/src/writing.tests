@@ -147,3 +147,10 @@ test "nothing around the canvas names a hidden word, even in a pause" {
   shown = (playing + tab.screen()).lower_ascii()
   for word in [heroic, outer] { expect not shown.contains(word.typed + word.rest) }
 }
+
+test "a wrong letter before the day's first isn't said to have cost anything" {
+  set_time_limit(5m)
+  tab = start()
+  type_keys(tab, "z" + active_word(tab)[..1])
+  expect text_of(tab, ".daylight") == "60 s" and next_frame().has("Oops!")
+}
