@@ -154,3 +154,26 @@ test "a wrong letter before the day's first isn't said to have cost anything" {
   type_keys(tab, "z" + active_word(tab)[..1])
   expect text_of(tab, ".daylight") == "60 s" and next_frame().has("Oops!")
 }
+
+test "the notice of a wrong letter names a cost exactly if the sun lost time by it" {
+  set_time_limit(5m)
+  tab = start()
+
+  // An "x" is a wrong letter, and a "." is a right one.
+  for keys in ["x", "xx", "x.", "x..", ".x", ".x.", "x.x", "x.x."] {
+    word = active_word(tab)
+    var typed = 0
+    for key in keys.bytes {
+      tab.press(if key == 'x' { "z" } else { word[typed..typed + 1] })
+      if key == '.' { typed += 1 }
+    }
+
+    // By the end of this wait, the clock has lost a second only if a stumble took half of it.
+    frame = next_frame()
+    wait(500ms)
+    was_charged = text_of(tab, ".daylight") == "59 s"
+    expect (keys, frame.has(oops), frame.has("Oops!")) == (keys, was_charged, not was_charged)
+    tab.press("escape")
+    tab.click("Start over")
+  }
+}
