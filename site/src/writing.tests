@@ -33,6 +33,7 @@ fn writing(tab: BrowserTab) -> Text {
   ([frame[0]] + frame[1 + 2 * hens.size..]).join(" | ")
 }
 
+// This is how it reads once a stumble has cost some daylight.
 const oops = "Oops! −0.5 s"
 
 // Each tile's letter is written by itself.
@@ -54,13 +55,13 @@ test "the canvas writes a new word in full, and of the others only what has been
   heroic = chase_next(tab)
   first = active_word(tab)
   expect writing(tab)
-    == "Is that… a chicken? | {oops} | {heroic.typed}… | But first, the {owner(first)}’s hen!"
+    == "Is that… a chicken? | Oops! | {heroic.typed}… | But first, the {owner(first)}’s hen!"
       + " | {tiles(first)} | ×2"
 
   outer = chase_next(tab)
   second = active_word(tab)
   expect writing(tab)
-    == "Another one? | {oops} | {heroic.typed}… | {outer.typed}…"
+    == "Another one? | Oops! | {heroic.typed}… | {outer.typed}…"
       + " | But first, the {owner(second)}’s hen! | {tiles(second)} | ×3"
 
   type_keys(tab, second)
@@ -83,8 +84,7 @@ test "the pile has writing on its latest three cards, and none on those behind" 
   set_time_limit(5m)
   tab = start()
   cards = List.filled_by(4, _ => "{chase_next(tab).typed}…")
-  expect writing(tab)
-    .starts_with("I had plans, you know. | {oops} | {cards[1..].join(" | ")} | But")
+  expect writing(tab).starts_with("I had plans, you know. | Oops! | {cards[1..].join(" | ")} | But")
 }
 
 test "the Dragon's mist leaves one letter of each word that's suspended or resumed" {
@@ -96,7 +96,7 @@ test "the Dragon's mist leaves one letter of each word that's suspended or resum
   expect not dots.is_empty()
   expect text_of(tab, ".suspended li") == dots + last.upper_ascii() + "_".repeat(heroic.rest.size)
   expect writing(tab)
-    == "Is that… a chicken? | {oops} | {dots}{last}… | But first, the {owner(hen)}’s hen!"
+    == "Is that… a chicken? | Oops! | {dots}{last}… | But first, the {owner(hen)}’s hen!"
       + " | {tiles(hen)} | ×2"
 
   next = heroic.rest[..1]
@@ -117,7 +117,7 @@ test "the multiplier that's offered, and the one on the badge, are the one that'
   expect writing(tab).ends_with(" | {tiles(hen)} | ×3")
   type_keys(tab, hen)
   expect text_of(tab, ".eggs") == "{3 * hen.size} eggs"
-  expect writing(tab).starts_with("Is that… a chicken? | +{3 * hen.size} | {oops}")
+  expect writing(tab).starts_with("Is that… a chicken? | +{3 * hen.size} | Oops!")
 }
 
 test "the heroic word is shouted when it's finished, and not when the sun sets on it" {

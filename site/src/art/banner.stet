@@ -123,8 +123,8 @@ fn draw_offer(brush: Brush, offer: Offer) {
 }
 
 // Says, under the banner, what a wrong letter has just cost.
-pub fn draw_stumble(brush: Brush, has_begun: Bool) {
-  words = if has_begun { "Oops! −{(F64(stumble_ms) / 1000.0).to_fixed(1)} s" } else { "Oops!" }
+pub fn draw_stumble(brush: Brush, was_charged: Bool) {
+  words = if was_charged { "Oops! −{(F64(stumble_ms) / 1000.0).to_fixed(1)} s" } else { "Oops!" }
   brush.card(-80.0, half_height + 14.0, 160.0, 40.0, 20.0, crimson)
   brush.write(words, 0.0, half_height + 35.0, 19.0, "white")
 }

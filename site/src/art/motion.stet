@@ -24,6 +24,8 @@ pub data Motion {
   // These jump to 1 and die away. The banner shakes at a stumble, and drops in for each word.
   shake: F64 = 0.0,
   drop: F64 = 0.0,
+  // Whether the latest stumble cost any daylight.
+  was_stumble_charged: Bool = false,
   seconds_since_day: F64 = 0.0,
 }
 
@@ -43,7 +45,10 @@ pub fn Motion.dusk(self, from: F64, to: F64) -> F64 {
 pub fn Motion.show_letter(edit self, outcome: Outcome, day: Day) {
   match outcome {
     :ignored | :won => {}
-    :stumbled => @shake = 1.0
+    :stumbled => {
+      @shake = 1.0
+      @was_stumble_charged = day.has_begun
+    }
     :advanced => @travel_goal += stride * facing(day)
     :caught(eggs) => {
       @payouts.push(Payout { eggs, time: @seconds })
