@@ -7,10 +7,18 @@ import ./mute { MuteButton }
 import ./pause { Pause }
 import ./picture { Picture }
 import ./recital { Recital }
+import ./rules/day { Day }
+import ./sound
 import ./title { QuestMenu, Title }
 
 // What may be written on the canvas during a day is claimed in `draw_scene`.
 claim never uses Lettering except [draw_scene, draw_title_scene]
+
+// Letters reach the day by one way only.
+claim never uses Day.type_letter except [game.type_letter]
+
+// All sound goes by way of `tone`, which is proved to keep quiet when it's muted.
+claim never uses sound.ring except [sound.tone]
 
 with Lettering = CanvasLettering {}
 
@@ -44,6 +52,8 @@ fn command_for(key: Str) -> Command? {
 }
 
 fn press(event: KeyEvent) {
+  claim Day.type_letter.calls.size <= 1
+
   if event.ctrl or event.meta or event.alt { return }
   command = command_for(event.key) else return
 

@@ -65,6 +65,10 @@ task pause_when_away {
 }
 
 pub fn type_letter(letter: u8) {
+  // With the claims of `press` and `Day.type_letter`, one keystroke never advances two words.
+  claim Day.type_letter.calls.size <= 1
+  claim before Day.type_letter(_, typed) { typed == letter }
+
   if @screen != :playing { return }
   outcome = @today.type_letter(letter)
   @motion.show_letter(outcome, @today)
@@ -100,6 +104,12 @@ fn end_if_over() {
   if not @today.is_over() { return }
   @screen = :dusk
   if not @today.is_won() { sound.play_sunset() }
+}
+
+// A save may run other code, so no claim could count the letters of a keystroke that made one.
+task keep_the_record {
+  run while @screen == :dusk
+
   (quest, eggs) = (@today.quest, score(@today))
   @is_new_best = eggs > 0 and @saved_records.change(it => it.add(quest, eggs))
 }

@@ -95,7 +95,12 @@ fn draw_words(brush: Brush, stage: Stage, day: Day, motion: Motion) {
 
   (x, y) = banner_jolt(day, motion)
   brush.at(stage.middle() + x, banner_y(stage) + y, () => {
-    brush.at(0.0, 0.0, () => draw_stumble(brush, motion.was_stumble_charged), opacity: motion.shake * 12.0)
+    brush.at(
+      0.0,
+      0.0,
+      () => draw_stumble(brush, motion.was_stumble_charged),
+      opacity: motion.shake * 12.0,
+    )
     draw_banner(brush, stage, Sight(day), motion.seconds)
   })
 }

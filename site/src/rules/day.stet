@@ -61,6 +61,15 @@ pub type Day {
   claim every method {
     @eggs == old @eggs or @errands.stack.size < old @errands.stack.size
   }
+  // A hidden word comes back into view only at the bard's price.
+  claim every method {
+    if old @is_from_memory and not @is_from_memory {
+      @errands.stack.size > old @errands.stack.size or @ms_left <= old @ms_left - 5000
+    }
+  }
+  claim every method {
+    @is_from_memory or @errands.stack.size >= old @errands.stack.size
+  }
   claim every method {
     if old @is_over() { identical(self, old self) }
   }

@@ -2,6 +2,7 @@
 // letter that isn't here.
 import ./day { Day, multiplier }
 import ./errands { Errand, Word }
+import ./quests { Quest }
 import ./tiles { Tile, active_tiles, suspended_tiles }
 import ./villagers { Villager, owner_of }
 
@@ -43,20 +44,23 @@ pub fn Sight.new(day: Day) -> Sight {
   }
 }
 
-// Two words that differ only in the letters that are still to be typed.
-spec fn begin_alike(a: Errand, b: Errand) -> Bool {
-  a.typed == b.typed
-    and a.word.size == b.word.size
-    and every at in 0..a.typed { a.word[at] == b.word[at] }
+// Two words that differ only in their hidden letters. Those are the ones still to be typed and,
+// against the Dragon, all that were typed but the last.
+spec fn look_alike(a: Errand, b: Errand, quest: Quest) -> Bool {
+  a.typed == b.typed and a.word.size == b.word.size and every at in 0..a.typed {
+    a.word[at] == b.word[at] or (quest == :dragon and at < a.typed - 1)
+  }
 }
 
-// Changing the untyped letters of the suspended words, and of a resumed one, changes nothing in
+// Changing the hidden letters of the suspended words, and of a resumed one, changes nothing in
 // sight. This covers any field that's added later. Whose hen it is may still be told.
 pub proof fn keeps_hidden_letters(a: Day, b: Day) {
   require not a.is_over() and not b.is_over() and a.quest == b.quest
   require identical(a.yard, b.yard) and a.just_typed == b.just_typed
   require a.is_from_memory == b.is_from_memory and a.errands.stack.size == b.errands.stack.size
-  require every depth, errand in a.errands.stack { begin_alike(errand, b.errands.stack[depth]) }
+  require every depth, errand in a.errands.stack {
+    look_alike(errand, b.errands.stack[depth], a.quest)
+  }
 
   spec top = a.errands.stack.size - 1
 

@@ -119,6 +119,16 @@ pub fn Yard.run(edit self, ms: Int, quest: Quest, just_typed: u8?, chances: [u8]
     any earlier in old @chickens { earlier.word == chicken.word }
   }
 
+  // One that could be chased, now or further on, stays until her time to cross is up.
+  claim every earlier in old @chickens {
+    is_wanted = just_typed == earlier.word[0] or chances.has(earlier.word[0])
+    if ms >= 0 and is_wanted and earlier.run_ms + ms < quest.crossing_ms {
+      any chicken in @chickens {
+        chicken.word == earlier.word and chicken.run_ms <= earlier.run_ms + ms
+      }
+    }
+  }
+
   for edit chicken in @chickens {
     chicken.run_ms += if just_typed == chicken.initial() {
       ms / 2
