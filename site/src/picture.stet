@@ -14,7 +14,7 @@ pub view Picture() {
 }
 
 fn animate(canvas: HTMLCanvasElement) {
-  brush = Brush.on(canvas) else return
+  brush = Brush.on(canvas) else panic("the canvas has no 2D context")
   var last_frame = await next_frame_ms()
   loop {
     now = await next_frame_ms()

@@ -31,7 +31,10 @@ fn digressions(day: Day) -> List<Couplet> {
         couplets.push(about_catch(basket, resumed, depth - 1, chases))
         basket.clear()
       }
-      :forgot(word) => couplets.push(about_reminder(word, couplets.last()?.depth else 0))
+      :forgot(word) => {
+        depth = couplets.last()?.depth else panic("a word was forgotten before any chase")
+        couplets.push(about_reminder(word, depth))
+      }
       :stumbled => continue
     }
   }
