@@ -11,6 +11,21 @@ It's written in Stet, whose pages are experimental. It has been tried only in Ch
     stet prove
     stet release        # writes the site to site/dist
 
+## Questions for the owner
+
+The brief is silent on these, and each is left as it was built.
+
+- **Should a word have to come from memory alone?** The bard sells it for five seconds. The running
+  hens hint at it for nothing: new ones match its next five letters, and the others bolt. They could
+  be held back while a word is hidden, but a resumed word would then seldom be interrupted.
+- **Should Space start a new day at the ballad?** "Play again" has the focus, so someone who's still
+  typing three seconds after sunset loses the ballad. The verses could have the focus instead.
+- **Should Mute cut off a tune that has begun?** The lute's phrase plays out, for up to 2.5 seconds.
+- **Should it be playable by ear?** A screen reader can read the words, but nothing announces a new
+  word or a hen in reach.
+- **Do the smallest phones matter?** At 320×480 a pennant's letters are about 7 pixels high, and the
+  figures cover the back of the pile. Smaller touch keys would leave the picture more room.
+
 ## How to play
 
 | Key | |
@@ -18,7 +33,7 @@ It's written in Stet, whose pages are experimental. It has been tried only in Ch
 | Letters | Type the word on the banner. An egg marks each letter that a hen is waiting for. |
 | Space | Chase the hen whose first letter you've just typed. Your word is suspended, and hers begins. |
 | ? | Ask the bard for a word that you've forgotten. It costs five seconds. |
-| Esc | Pause. Leaving the tab pauses too. |
+| Esc | Pause. Leaving the tab or the window pauses too. |
 
 A touch screen gets its own keys. A finished word pays an egg for each letter, times its multiplier:
 ×1 for the heroic word, ×2 for a hen that interrupts it, ×3 for a hen that interrupts her, and so on.
@@ -30,6 +45,7 @@ in the browser, and earns up to three stars.
 - A chase is a choice, so it takes Space. The matching letter went to the suspended word, so the
   hen's word is typed from its own first letter.
 - A wrong letter costs half a second, and can't start a chase. A hen's last letter can start one.
+- A key that's held down counts once, and the game's keys do nothing in the three seconds of dusk.
 - A resumed word shows the letters already typed, and blanks for the rest. In the Dragon's mist it
   shows only the last letter typed. New hens still match its hidden letters, which is a small hint.
 - The sun waits for the first right letter. If the day is won early, it hurries down for the bard.
@@ -44,18 +60,20 @@ These hold for every game, of the code in site/src/rules. They say nothing of a 
   word on top of the stack, and finishing takes that one off. Nothing changes a word underneath, and
   that binds any method that's added to `Day`.
 - **One keystroke never advances two words.** A right letter advances the active word by one letter,
-  and any other advances nothing. That the page hands each key over just once is only tested.
+  and any other advances nothing.
 - **A hen can be chased exactly when her first letter is the right letter just typed,** while the day
   lasts. One letter starts at most one chase, and no two running hens share a first letter.
 - **Every hen comes from the built-in list, and matches a letter still ahead in the active word** when
-  she appears. That letter isn't just the word's last, which would leave nothing to suspend. The yard
-  lets one out when it's asked to, if it has room and a word that fits. When it's asked, and how long
-  she stays, are only tested.
+  she appears. That letter isn't just the word's last. The yard lets one out when it's asked to, if
+  it has room and a word that fits, and keeps her for her time while it's told that her letter is
+  coming. When it's asked, and what it's told, are only tested.
 - **At most three hens run at once, and none is chased twice in a day.** So no running hen carries a
   suspended hen's word. That none carries a heroic word is tested, on the whole list.
 - **A suspended or resumed word's tiles show the letters typed, and no others.** Against the Dragon
-  they show only the last of those. Asking the bard shows all of the active word. On a word that's in
-  view, the tiles with an egg are just those from which a running hen could yet be chased.
+  they show only the last of those. Asking the bard shows all of the active word, and no method of
+  `Day` can show it for less than his five seconds.
+- **On a word that's in view, a letter has an egg exactly if typing it brings a hen in reach.** The
+  letters further on are marked by the same rule, for the hens that are running now.
 - **A finished word pays its length times its multiplier,** and nothing else changes the eggs. The
   banner is given that same multiplier, for the active word and for a chase that's on offer.
 - **Nothing can be typed after sunset,** and a day with a word left over scores nothing. A right
@@ -67,14 +85,19 @@ These hold for every game, of the code in site/src/rules. They say nothing of a 
 
 These are about the page, and trust Stet's model of one, which is experimental.
 
+- **A key press gives the day at most one letter,** and so does the function that the touch keys call,
+  which is the only way for a letter to get there. That it's the letter on the key, and that a touch
+  makes just one call, are only tested.
 - **The banner can't give away a hidden letter.** It's drawn from a `Sight`, which stays the same
-  whatever the hidden letters are, given the same running hens and the same owner of the active hen.
-  Those two are hints that the game does give, like a word's length.
+  whatever the hidden letters are, in the mist too, given the same running hens and the same owner of
+  the active hen. Those two are hints that the game does give, like a word's length.
 - **Nothing else on the canvas is given a hidden word to write.** While the day lasts, the other
   writing is the running hens' pennants, a fixed taunt, a payout and the cost of a stumble. This covers
   what's written through the `Lettering` port. package.stet keeps the canvas's pen to four files that
   aren't given the day, and keeps the game's state from all the drawings.
-- **A hen's banner writes its multiplier,** and **a muted tone plays nothing.**
+- **A hen's banner writes its multiplier.**
+- **While the sound is muted, no more tones are queued.** This covers those that `ring` makes, which
+  today is all of them.
 
 No proof says where writing goes, or whether it can be seen.
 
@@ -87,13 +110,15 @@ No proof says where writing goes, or whether it can be seen.
 - The writing on the canvas. The tests compare all that a frame writes with what it should, for new,
   suspended and resumed words, in the mist, and at the day's end. They read the sun, the tiles, the
   egg marks, the pile of words and the lit pennant back from its pixels.
+- That the title, the controls, the pause and the couplet being sung fit 30 windows, from 568×260 and
+  320×480 up.
 - The rest of the page: keys, touch, pausing, late frames, saved records, the figures that it shows,
   and that its text names no hidden word. After every event in those tests, a `tested claim` checks
   that dusk and the ballad come just when the day is over.
 
-The characters and the layout were checked by eye. The sounds are played in the tests, but nobody has
-listened to them. The words are repeated as text for screen readers, which hasn't been tried with one.
-Hiding the tab is tested, but not the pause when a window that's still in view loses the focus.
+The characters and the canvas's layout were checked by eye. The sounds are played in the tests, but
+nobody has listened to them. The words are repeated as text for screen readers, which hasn't been
+tried with one.
 
 ## The code
 
