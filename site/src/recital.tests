@@ -138,3 +138,11 @@ test "a Space that's been held since dusk doesn't throw the ballad away" {
   tab.key_up("space")
   expect text_of(tab, "h1") == "The Troll is vanquished"
 }
+
+test "a Space during the second couplet doesn't throw the ballad away" {
+  tab = start()
+  type_keys(tab, active_word(tab))
+  wait(8s)
+  tab.press("space")
+  expect text_of(tab, "h1") == "The Troll is vanquished"
+}
