@@ -18,8 +18,6 @@ The brief is silent on these, and each is left as it was built.
 - **Should a word have to come from memory alone?** The bard sells it for five seconds. The running
   hens hint at it for nothing: new ones match its next five letters, and the others bolt. They could
   be held back while a word is hidden, but a resumed word would then seldom be interrupted.
-- **Should Space start a new day at the ballad?** "Play again" has the focus, so someone who's still
-  typing three seconds after sunset loses the ballad. The verses could have the focus instead.
 - **Should Mute cut off a tune that has begun?** The lute's phrase plays out, for up to 2.5 seconds.
 - **Should it be playable by ear?** A screen reader can read the words, but nothing announces a new
   word or a hen in reach.
@@ -46,6 +44,8 @@ in the browser, and earns up to three stars.
   hen's word is typed from its own first letter.
 - A wrong letter costs half a second, and can't start a chase. A hen's last letter can start one.
 - A key that's held down counts once, and the game's keys do nothing in the three seconds of dusk.
+- At the ballad, Space presses a button only if the player has moved the focus to it, and the game's
+  other keys do nothing. Enter, with the focus unmoved, plays the same quest again.
 - A resumed word shows the letters already typed, and blanks for the rest. In the Dragon's mist it
   shows only the last letter typed. New hens still match its hidden letters, which is a small hint.
 - The sun waits for the first right letter. If the day is won early, it hurries down for the bard.

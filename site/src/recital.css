@@ -9,6 +9,7 @@
   background: var(--parchment);
   border: 3px solid var(--ink);
   border-radius: 20px;
+  outline: none;
   box-shadow: 0 10px 40px #0007;
   animation: rise 500ms ease-out;
 }

@@ -33,7 +33,14 @@ pub view Recital() {
     sound.play_lute(@sung - 1)
   }
 
-  <section class="recital" aria-label="The bard’s ballad">
+  // The panel itself takes the focus, since a stray Space would press any button that had it.
+  <section
+    class="recital"
+    aria-label="The bard’s ballad"
+    tabindex="-1"
+    autofocus
+    on.keydown.enter={if event.target_is_self { game.begin(game.today.quest) }}
+  >
     <Verdict/>
     <div class="scroll" tabindex="0" role="log" aria-label="Verses">
       <div>
@@ -49,9 +56,7 @@ pub view Recital() {
       </div>
     </div>
     <footer>
-      <button class="primary" autofocus on.click={game.begin(game.today.quest)}>
-        "Play again"
-      </button>
+      <button class="primary" on.click={game.begin(game.today.quest)}>"Play again"</button>
       <button on.click={game.go_home()}>"Quests"</button>
       <CopyButton couplets={@couplets}/>
     </footer>
