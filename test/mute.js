@@ -1,0 +1,131 @@
+// Plays the game in a frame, and records what it sends to the speakers. mute.py runs this.
+
+const sampleRate = 12800
+const tickMs = 50
+const longestSeconds = 80
+
+const settle = () => new Promise(resolve => setTimeout(resolve))
+
+// The page's clock and its sound move on together, and only in `wait`, so every run is the same.
+class Game {
+  ms = 0
+  timers = new Map()
+  lastTimer = 0
+  audio = new OfflineAudioContext(1, longestSeconds * sampleRate, sampleRate)
+
+  static async open() {
+    const game = new Game()
+    const isHeld = game.audio.suspend(0)
+    game.rendering = game.audio.startRendering()
+    await isHeld
+
+    const frame = document.createElement("iframe")
+    frame.rig = page => game.rig(page)
+    frame.src = "/"
+    document.body.append(frame)
+    while (!game.page || !game.find(".mute")) await settle()
+    return game
+  }
+
+  rig(page) {
+    this.page = page
+    const audio = this.audio
+    page.AudioContext = function () { return audio }
+    page.performance.now = () => this.ms
+    page.setTimeout = (run, ms = 0) => {
+      this.timers.set(++this.lastTimer, { run, due: this.ms + ms })
+      return this.lastTimer
+    }
+    page.requestAnimationFrame = run => page.setTimeout(() => run(this.ms), 250)
+    page.clearTimeout = page.cancelAnimationFrame = timer => this.timers.delete(timer)
+  }
+
+  find(selector) { return this.page.document.querySelector(selector) }
+
+  word() { return this.find(".word").textContent }
+
+  async click(selector) {
+    this.find(selector).click()
+    await settle()
+  }
+
+  async type(keys) {
+    for (const key of keys) {
+      const press = new this.page.KeyboardEvent("keydown", { key, bubbles: true, cancelable: true })
+      this.find("main").dispatchEvent(press)
+      await settle()
+    }
+  }
+
+  async wait(ms) {
+    for (const end = this.ms + ms; this.ms < end; ) {
+      this.ms += tickMs
+      await Promise.all([this.audio.suspend(this.ms / 1000), this.audio.resume()])
+      for (const [timer, { run, due }] of [...this.timers]) {
+        if (due <= this.ms && this.timers.delete(timer)) run()
+      }
+
+      await settle()
+    }
+  }
+
+  // Ends the recording, and returns a function that gives its peak between two times.
+  async finish() {
+    await this.audio.resume()
+    const samples = (await this.rendering).getChannelData(0)
+    return (fromMs, toMs = Infinity) => samples
+      .subarray(fromMs * sampleRate / 1000, toMs * sampleRate / 1000)
+      .reduce((peak, sample) => Math.max(peak, Math.abs(sample)), 0)
+  }
+}
+
+const report = []
+
+async function test(title, play) {
+  localStorage.clear()
+  try {
+    await play(await Game.open())
+    report.push(`ok: ${title}`)
+  } catch (error) {
+    report.push(`failed: ${title}: ${error.message}`)
+  }
+
+  document.body.replaceChildren()
+}
+
+function expect(holds, what) {
+  if (!holds) throw new Error(`expected ${what}`)
+}
+
+async function begin(game) {
+  await game.click("nav button")
+  await game.wait(3000)
+}
+
+async function reachBallad(game) {
+  await begin(game)
+  await game.type(game.word())
+  await game.wait(3000)
+  expect(game.find(".verse"), "the first couplet")
+}
+
+await test("Mute cuts off the lute's phrase, and the next one plays whole", async game => {
+  await reachBallad(game)
+  const start = game.ms
+  await game.wait(400)
+  await game.click(".mute")
+  await game.wait(400)
+  await game.click(".mute")
+  await game.wait(2000)
+
+  const peak = await game.finish()
+  expect(peak(start, start + 400) > 0.05, "the phrase to begin")
+  expect(peak(start + 500, start + 800) === 0, "silence while muted")
+  expect(peak(start + 800, start + 2590) === 0, "the rest of the phrase to stay silent")
+  for (let note = 0; note < 6; note++) {
+    const at = start + 2600 + 300 * note
+    expect(peak(at - 60, at - 10) < 0.1 && peak(at, at + 50) > 0.1, `note ${note + 1} of the next`)
+  }
+})
+
+await fetch("/report", { method: "POST", body: report.join("\n") })
