@@ -97,14 +97,60 @@ function expect(holds, what) {
   if (!holds) throw new Error(`expected ${what}`)
 }
 
-async function begin(game) {
+async function chooseQuest(game) {
   await game.click("nav button")
+}
+
+async function begin(game) {
+  await chooseQuest(game)
   await game.wait(3000)
 }
 
-async function reachBallad(game) {
+async function typeLetter(game) {
+  await begin(game)
+  await game.type(game.word()[0])
+}
+
+async function stumble(game) {
+  await begin(game)
+  await game.type("z")
+}
+
+// The waits in these let the earlier sounds die away.
+async function chase(game) {
+  await begin(game)
+  for (const letter of game.word()) {
+    if (!game.find(".in-reach")) await game.type(letter)
+  }
+
+  await game.wait(500)
+  await game.type(" ")
+}
+
+async function catchHen(game) {
+  await chase(game)
+  await game.wait(500)
+  await game.type(game.word())
+}
+
+async function askBard(game) {
+  await catchHen(game)
+  await game.wait(500)
+  await game.type("?")
+}
+
+async function win(game) {
   await begin(game)
   await game.type(game.word())
+}
+
+async function lose(game) {
+  await typeLetter(game)
+  while (game.find(".coach")) await game.wait(tickMs)
+}
+
+async function reachBallad(game) {
+  await win(game)
   await game.wait(3000)
   expect(game.find(".verse"), "the first couplet")
 }
@@ -126,6 +172,38 @@ await test("Mute cuts off the lute's phrase, and the next one plays whole", asyn
     const at = start + 2600 + 300 * note
     expect(peak(at - 60, at - 10) < 0.1 && peak(at, at + 50) > 0.1, `note ${note + 1} of the next`)
   }
+})
+
+// Each of these ends just as one of the game's sounds begins.
+const noises = [chooseQuest, typeLetter, stumble, chase, catchHen, askBard, win, lose, reachBallad]
+
+for (const makeNoise of noises) {
+  for (const mutedMs of [0, 8000]) {
+    await test(`muting for ${mutedMs} ms ends the sound of ${makeNoise.name}`, async game => {
+      await makeNoise(game)
+      await game.wait(tickMs)
+      const mutedAt = game.ms
+      await game.click(".mute")
+      await game.type("z")
+      await game.wait(mutedMs)
+      await game.click(".mute")
+
+      const peak = await game.finish()
+      expect(peak(mutedAt - tickMs, mutedAt) > 0.01, "a sound")
+      expect(peak(mutedAt + tickMs) === 0, "silence from then on")
+    })
+  }
+}
+
+await test("muting in another tab silences this one", async game => {
+  await reachBallad(game)
+  await game.wait(400)
+  await (await Game.open()).click(".mute")
+  while (game.find(".mute").ariaPressed !== "true") await settle()
+
+  const peak = await game.finish()
+  expect(peak(game.ms - 100, game.ms) > 0.05, "the lute")
+  expect(peak(game.ms + 100) === 0, "silence from then on")
 })
 
 await fetch("/report", { method: "POST", body: report.join("\n") })
