@@ -18,7 +18,6 @@ The brief is silent on these, and each is left as it was built.
 - **Should a word have to come from memory alone?** The bard sells it for five seconds. The running
   hens hint at it for nothing: new ones match its next five letters, and the others bolt. They could
   be held back while a word is hidden, but a resumed word would then seldom be interrupted.
-- **Should Mute cut off a tune that has begun?** The lute's phrase plays out, for up to 2.5 seconds.
 - **Should it be playable by ear?** A screen reader can read the words, but nothing announces a new
   word or a hen in reach.
 - **Do the smallest phones matter?** At 320×480 a pennant's letters are about 7 pixels high, and the
@@ -51,6 +50,7 @@ in the browser, and earns up to three stars.
 - The sun waits for the first right letter. If the day is won early, it hurries down for the bard.
 - A frame that comes late takes at most a quarter of a second of daylight.
 - At most three hens run at once, and none is chased twice in a day.
+- Mute ends every sound at once, playing or queued, in every tab. Unmuting brings none of them back.
 
 ## What's proved
 

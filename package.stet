@@ -5,6 +5,8 @@ limits site
   may connect to self
   // Other modules draw by way of the brush, so that the claims in `draw_scene` see all their writing.
   only site/src/art/brush, site/src/art/lettering, site/src/art/land, site/src/art/sky may use Canvas
+  // A sound that was made anywhere else would escape Mute.
+  only site/src/sound may use Media
   // A drawing is given what it may show, and can't look up a hidden word. A new view can be added here.
   only site/src/app, site/src/picture, site/src/hud, site/src/controls, site/src/keyboard, site/src/pause, site/src/recital, site/src/title may use site/src/game.stet
 

@@ -9,7 +9,22 @@ pub live is_muted = @saved_muting.value
 // A browser allows sound only after a click or a key press, so this is made for the first tone.
 var audio: AudioContext? = none
 
+// Every tone reaches the speakers through this, so unplugging it ends them all for good.
+var outlet: GainNode? = none
+
 pub fn toggle() { @saved_muting.set(not @is_muted) }
+
+// This follows the setting and not the button, since another tab can mute this one.
+task fall_silent {
+  run while @is_muted
+
+  unplug()
+}
+
+fn unplug() {
+  if @outlet is some(outlet) { outlet.disconnect() }
+  @outlet = none
+}
 
 // Each letter of a word is a step up the scale, and each depth starts a step higher.
 pub fn play_letter(outcome: Outcome, typed: Int, depth: Int) {
@@ -76,7 +91,15 @@ fn ring(wave: OscillatorType, from: F64, to: F64, delay: F64, length: F64, loudn
   volume.gain.linear_ramp_to_value_at_time(loudness, start + 0.005)
   volume.gain.exponential_ramp_to_value_at_time(0.001, start + length)
   source.connect(volume)
-  volume.connect(context.destination)
+  volume.connect(outlet_of(context))
   source.start(start)
   source.stop(start + length)
+}
+
+fn outlet_of(context: AudioContext) -> GainNode {
+  if @outlet is some(outlet) { return outlet }
+  fresh = GainNode(context)
+  fresh.connect(context.destination)
+  @outlet = fresh
+  fresh
 }
