@@ -1,27 +1,14 @@
 // Reads back every piece of writing on the canvas, and compares it with all that should be there.
-import browser
 import test_tabs { BrowserTab, css, wait }
 import ./art/lettering { Lettering }
 import ./player { active_word, approach_chicken, chase_next, start, text_of, type_keys }
+import ./reader { Unwritten, read_frame }
 import ./rules/errands { Word }
 import ./rules/villagers { owner_of }
 
 with test_tabs, Lettering = Unwritten {}
 
-data Unwritten {}
-
-Unwritten is Lettering {
-  fn write(self, _pen: CanvasRenderingContext2D, _text: Str, _x: F64, _y: F64) {}
-}
-
-// What a frame writes, from back to front. A wait may cover several, which all begin alike.
-fn next_frame() -> List<Text> {
-  from = Lettering.write.calls.size
-  wait(200ms)
-  pieces = Lettering.write.calls[from..].map(call => call.args.text)
-  last_start = pieces.find_last_where(piece => piece == pieces[0]) else panic("nothing was written")
-  pieces[last_start..]
-}
+fn next_frame() -> List<Text> { read_frame(200ms).map(piece => piece.text) }
 
 // The pieces of the next frame, with the pennants checked against the running hens and left out.
 // "Oops!" is in every frame of a day, and is faded in at a stumble.

@@ -1,7 +1,7 @@
 // A few strokes that every drawing is made of, on top of the canvas's own pen.
 import browser
 import math { tau }
-import ./lettering { Lettering }
+import ./lettering { Footprint, Lettering }
 
 pub const ink = "#35231f"
 pub const parchment = "#fff6df"
@@ -109,7 +109,18 @@ pub fn Brush.glow(self, x: F64, y: F64, radius: F64, channels: Str, strength: F6
 pub fn Brush.write(self, text: Str, x: F64, y: F64, size: F64, color: Str) {
   @set_font(size)
   @pen.fill_style = color
-  Lettering.write(@pen, text, x, y)
+  Lettering.write(@pen, text, x, y, @footprint(text, x, y, size))
+}
+
+fn Brush.footprint(self, text: Str, x: F64, y: F64, size: F64) -> Footprint {
+  to_canvas = @pen.get_transform()
+  scale = to_canvas.a.hypot(to_canvas.b)
+  Footprint {
+    x: to_canvas.a * x + to_canvas.c * y + to_canvas.e,
+    y: to_canvas.b * x + to_canvas.d * y + to_canvas.f,
+    width: @pen.measure_text(text).width * scale,
+    size: size * scale,
+  }
 }
 
 pub fn Brush.width_of(self, text: Str, size: F64) -> F64 {
