@@ -7,7 +7,7 @@ with test_tabs
 // Boxes are laid out in fractions of a pixel.
 const rounding = 0.5
 
-fn fits(box: BoundingBox, frame: BoundingBox) -> Bool {
+pub fn fits(box: BoundingBox, frame: BoundingBox) -> Bool {
   box.x >= frame.x - rounding
     and box.y >= frame.y - rounding
     and box.x + box.width <= frame.x + frame.width + rounding
@@ -43,7 +43,7 @@ test "a phone on its side shows the couplet that's being sung" {
 
 // What's left of phones, either way up, once the browser has its bars, and then larger screens. A
 // computer's window is as small as these when it's zoomed.
-fn windows() -> List<(Int, Int)> {
+pub fn windows() -> List<(Int, Int)> {
   var sizes: List<(Int, Int)> = [(600, 500), (700, 560), (768, 950), (1024, 600), (1920, 950)]
   for width in [568, 640, 740, 932] {
     for height in [260, 320, 380, 440] { sizes.push((width, height)) }
@@ -81,6 +81,19 @@ test "a day's controls and its pause fit every window" {
   expect_to_fit_every_window(tab, [("button, .chip, .coach", "main")])
   tab.tap("Pause")
   expect_to_fit_every_window(tab, [("dialog", "main"), ("dialog button", "dialog")])
+}
+
+test "all 27 keys are in every window, clear of the picture, and 30 pixels high or more" {
+  set_time_limit(3m)
+  tab = open_phone(360, 640)
+  tab.tap("Face the Wizard")
+  for (width, height) in windows() + [(375, 553)] {
+    tab.resize(width, height)
+    (page, stage) = (tab.bounding_box(css("main")), tab.bounding_box(css(".stage")))
+    keys = tab.bounding_boxes(css(".keyboard button"))
+    usable = keys.count(key => key.height >= 30.0 and fits(key, page) and not key.overlaps(stage))
+    expect (width, height, usable) == (width, height, 27)
+  }
 }
 
 test "the verdict, the couplet that's being sung and the buttons fit every window" {

@@ -25,6 +25,13 @@ pub fn text_of(tab: BrowserTab, selector: Str) -> Text { tab.texts(css(selector)
 // The active word, with capitals for what has been typed and "_" for what's hidden.
 pub fn active_word(tab: BrowserTab) -> Text { text_of(tab, ".word") }
 
+pub fn start_over_until(tab: BrowserTab, heroic_word: Str) {
+  while active_word(tab) != heroic_word {
+    tab.click("Pause")
+    tab.click("Start over")
+  }
+}
+
 pub fn type_keys(tab: BrowserTab, letters: Str) {
   for letter in letters.chars { tab.press("{letter}") }
 }
@@ -32,9 +39,10 @@ pub fn type_keys(tab: BrowserTab, letters: Str) {
 // A word that has been suspended: the letters that were typed, and those that are still owed.
 pub data Broken { typed: Text, rest: Text }
 
-// Types the active word, which has to be showing, as far as the first chicken in reach.
-pub fn approach_chicken(tab: BrowserTab) -> Broken {
-  wait(3s)
+// Types the active word, which has to be showing, as far as the first chicken in reach. Three
+// seconds is time for every lane to fill.
+pub fn approach_chicken(tab: BrowserTab, patience: Duration = 3s) -> Broken {
+  wait(patience)
   word = active_word(tab).lower_ascii()
   for at in active_word(tab).bytes.count(letter => letter is 'A'..='Z')..word.size - 1 {
     tab.press(word[at..at + 1])
@@ -46,8 +54,8 @@ pub fn approach_chicken(tab: BrowserTab) -> Broken {
   panic("no chicken came for {word}")
 }
 
-pub fn chase_next(tab: BrowserTab) -> Broken {
-  broken = approach_chicken(tab)
+pub fn chase_next(tab: BrowserTab, patience: Duration = 3s) -> Broken {
+  broken = approach_chicken(tab, patience: patience)
   tab.press("space")
   broken
 }

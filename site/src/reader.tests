@@ -6,7 +6,14 @@ import ./art/lettering { Footprint, Lettering }
 pub data Unwritten {}
 
 pub Unwritten is Lettering {
-  fn write(self, _pen: CanvasRenderingContext2D, _text: Str, _x: F64, _y: F64, _footprint: Footprint) {}
+  fn write(
+    self,
+    _pen: CanvasRenderingContext2D,
+    _text: Str,
+    _x: F64,
+    _y: F64,
+    _footprint: Footprint,
+  ) {}
 }
 
 // The canvas is in the window's top left corner, so `box` can be compared with an element's.
@@ -22,7 +29,7 @@ pub fn read_frame(time: Duration) -> List<Piece> {
     Piece { text: call.args.text, type_size: size, box }
   })
 
-  last_start = pieces.find_last_where(piece => piece.text == pieces[0].text)
-    else panic("nothing was written")
+  last_start =
+    pieces.find_last_where(piece => piece.text == pieces[0].text) else panic("nothing was written")
   pieces[last_start..]
 }
