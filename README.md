@@ -20,8 +20,6 @@ The brief is silent on these, and each is left as it was built.
   be held back while a word is hidden, but a resumed word would then seldom be interrupted.
 - **Should it be playable by ear?** A screen reader can read the words, but nothing announces a new
   word or a hen in reach.
-- **Do the smallest phones matter?** At 320×480 a pennant's letters are about 7 pixels high, and the
-  figures cover the back of the pile. Smaller touch keys would leave the picture more room.
 
 ## How to play
 
@@ -50,6 +48,10 @@ in the browser, and earns up to three stars.
 - The sun waits for the first right letter. If the day is won early, it hurries down for the bard.
 - A frame that comes late takes at most a quarter of a second of daylight.
 - At most three hens run at once, and none is chased twice in a day.
+- In a small window the active word and the pennants keep to type of 11 pixels or more, and the pile,
+  the offer of a chase and the multiplier to 10. The banner moves down to clear the figures, and the
+  touch keys shrink, to no less than 30 pixels. The banner's caption, the foe's taunt and the notices
+  of a stumble or a payout still shrink with the picture, and the offer may cover the hero.
 - Mute ends every sound at once, playing or queued, in every tab. Unmuting brings none of them back.
 
 ## What's proved

@@ -59,5 +59,5 @@ dialog::backdrop { background: #2b1d1a88; backdrop-filter: blur(12px); }
 /* A phone on its side has room for its keys beside the picture, but not under it. */
 @media (pointer: coarse) and (height < 500px) and (orientation: landscape) {
   main:has(.keyboard) { grid-template: minmax(0, 1fr) / minmax(0, 1fr) 42%; }
-  main:has(.keyboard) > footer { grid-template-columns: minmax(0, 1fr); align-content: center; padding: 6px; }
+  main:has(.keyboard) > footer { grid-template-columns: minmax(0, 1fr); align-content: center; padding: 6px; --room-above-keys: 140px; }
 }

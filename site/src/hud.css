@@ -1,4 +1,4 @@
-/* The gap at the end is for the mute button, which is on every screen. */
+/* The gap at the end is for the mute button, which is on every screen. Stage.ceiling keeps the words below these. */
 header { position: absolute; inset: 12px 62px auto 12px; display: flex; gap: 8px; }
 
 .chip {

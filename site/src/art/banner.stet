@@ -15,7 +15,29 @@ const hidden_tile = "#e9d9b4"
 const legible_cards = 3
 const most_cards = 10
 
-pub fn banner_y(stage: Stage) -> F64 { stage.horizon() * 0.5 + 28.0 }
+const pile_type = 16.0
+const offer_type = 17.0
+const multiplier_type = 21.0
+
+// On a small stage, those three are enlarged to this many of the page's pixels.
+const least_pixels = 10.0
+
+pub fn banner_y(stage: Stage) -> F64 { max(stage.horizon() * 0.5 + 28.0, highest_banner_y(stage)) }
+
+// Any higher than this, and the figures would lie over the pile's writing.
+pub fn highest_banner_y(stage: Stage) -> F64 {
+  stage.ceiling() + F64(legible_cards) * card_height(stage) + half_height
+}
+
+// Where the banner ends, or the offer that hangs under it.
+pub fn banner_bottom(stage: Stage, has_offer: Bool) -> F64 {
+  offer_height = 14.0 + 40.0 * stage.zoom(offer_type, least_pixels)
+  banner_y(stage) + half_height + (if has_offer { offer_height } else { 0.0 })
+}
+
+fn card_type(stage: Stage) -> F64 { pile_type * stage.zoom(pile_type, least_pixels) }
+
+fn card_height(stage: Stage) -> F64 { max(26.0, 1.35 * card_type(stage)) }
 
 fn tile_width(stage: Stage, count: Int) -> F64 {
   min(48.0, min(stage.width - 52.0, 680.0) / F64(count))
@@ -34,7 +56,7 @@ pub fn draw_banner(brush: Brush, stage: Stage, sight: Sight, seconds: F64) {
   tiles = sight.tiles
   color = hue_at(sight.pile.size).color
   width = max(tile_width(stage, tiles.size) * F64(tiles.size) + 32.0, 400.0)
-  draw_pile(brush, sight.pile)
+  draw_pile(brush, stage, sight.pile)
   brush.box(-width / 2.0, 7.0 - half_height, width, 2.0 * half_height, 16.0, "rgb(53 35 31 / 0.25)")
   brush.card(-width / 2.0, -half_height, width, 2.0 * half_height, 16.0, parchment)
   brush.write(caption(sight), 0.0, 21.0 - half_height, 17.0, color)
@@ -49,12 +71,14 @@ pub fn draw_banner(brush: Brush, stage: Stage, sight: Sight, seconds: F64) {
   }
 
   if sight.offer is some(offer) {
-    brush.at(0.0, half_height + 34.0, () => draw_offer(brush, offer))
+    zoom = stage.zoom(offer_type, least_pixels)
+    brush.at(0.0, half_height + 14.0 + 20.0 * zoom, () => draw_offer(brush, offer), scale: zoom)
   }
 
   if not sight.pile.is_empty() {
-    (x, y) = (width / 2.0 - 22.0, 2.0 - half_height)
-    brush.at(x, y, () => draw_multiplier(brush, sight.multiplier), turn: 0.18)
+    zoom = stage.zoom(multiplier_type, least_pixels)
+    (x, y) = (width / 2.0 - 50.0 + 28.0 * zoom, 2.0 - half_height)
+    brush.at(x, y, () => draw_multiplier(brush, sight.multiplier), scale: zoom, turn: 0.18)
   }
 }
 
@@ -95,18 +119,25 @@ fn draw_egg_mark(brush: Brush, seconds: F64) {
 
 fn draw_multiplier(brush: Brush, multiplier: Int) {
   brush.blob(0.0, 0.0, 28.0, 24.0, gold)
-  brush.write("×{multiplier}", 0.0, 1.0, 21.0, ink)
+  brush.write("×{multiplier}", 0.0, 1.0, multiplier_type, ink)
 }
 
-fn draw_pile(brush: Brush, pile: [List<Tile>]) {
+fn draw_pile(brush: Brush, stage: Stage, pile: [List<Tile>]) {
+  height = card_height(stage)
   for depth in max(pile.size - most_cards, 0)..pile.size {
     back = pile.size - depth
-    rise = 26.0 * F64(min(back, legible_cards)) + 6.0 * F64(max(back - legible_cards, 0))
+    rise = height * F64(min(back, legible_cards)) + 6.0 * F64(max(back - legible_cards, 0))
     width = 350.0 - 14.0 * F64(back)
     brush.card(-width / 2.0, -half_height - rise, width, rise + 20.0, 10.0, hue_at(depth).color)
     if back <= legible_cards {
       typed = spell(pile[depth].filter(tile => tile.is_typed)).lower_ascii()
-      brush.write("{typed}…", 0.0, 14.0 - half_height - rise, 16.0, "white")
+      brush.write(
+        "{typed}…",
+        0.0,
+        height / 2.0 + 1.0 - half_height - rise,
+        card_type(stage),
+        "white",
+      )
     }
   }
 }
@@ -118,7 +149,7 @@ fn draw_offer(brush: Brush, offer: Offer) {
   left = -width / 2.0
   brush.box(left, -20.0, width, 40.0, 20.0, ink)
   brush.box(left + 7.0, -14.0, 82.0, 28.0, 14.0, gold)
-  brush.write("Space", left + 48.0, 1.0, 17.0, ink)
+  brush.write("Space", left + 48.0, 1.0, offer_type, ink)
   brush.write(words, 42.0, 1.0, 19.0, parchment)
 }
 

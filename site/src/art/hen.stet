@@ -59,13 +59,15 @@ fn draw_body(brush: Brush, breed: Breed, flap: F64) {
   )
 }
 
+pub const pennant_type = 22.0
+
 // The word that a hen trails behind her. Its first letter is the one that matters.
 pub fn draw_pennant(brush: Brush, word: Str, is_lit: Bool) {
-  rest_width = brush.width_of(word[1..], 22.0)
+  rest_width = brush.width_of(word[1..], pennant_type)
   brush.line("M22-28q8 5 16 2", ink, 1.5)
   cloth = if is_lit { gold } else { parchment }
   brush.shape("M52-42H{rest_width + 94.0}l-11 16l11 16H52z", cloth)
   brush.blob(53.0, -26.0, 18.0, 18.0, if is_lit { ink } else { gold })
   brush.write(word[..1], 53.0, -26.0, 25.0, if is_lit { gold } else { ink })
-  brush.write(word[1..], 74.0 + rest_width / 2.0, -26.0, 22.0, ink)
+  brush.write(word[1..], 74.0 + rest_width / 2.0, -26.0, pennant_type, ink)
 }

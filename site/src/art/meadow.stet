@@ -3,13 +3,15 @@ import ../rules/day { Day }
 import ../rules/errands { Word }
 import ../rules/villagers { owner_of }
 import ./brush { Brush, mix, wrap }
-import ./hen { draw_hen, draw_pennant }
+import ./hen { draw_hen, draw_pennant, pennant_type }
 import ./stage { Stage }
+
+fn pennant_zoom(stage: Stage) -> F64 { stage.zoom(pennant_type, 11.0) }
 
 // Where a chicken is, when it has run this share of the way. It bursts in, so that its word can be
 // read at once, and then settles to a trot.
 pub fn runner_place(stage: Stage, lane: Int, share: F64) -> (F64, F64) {
-  trot = mix(stage.width - 250.0, -10.0, share)
+  trot = mix(stage.width - 250.0 * pennant_zoom(stage), -10.0, share)
   entrance = 300.0 * (-share * 40.0).exp()
   (trot + entrance, stage.road() + 76.0 + 54.0 * F64(lane))
 }
@@ -43,7 +45,11 @@ fn draw_runner(
   (x, y) = runner_place(stage, lane, share)
   brush.at(x, y, () => {
     if is_lit { brush.glow(10.0, -26.0, 90.0, "255 240 150", 0.9) }
-    draw_pennant(brush, word, is_lit)
+
+    // However large the pennant is, its string stays tied to her tail.
+    zoom = pennant_zoom(stage)
+    (shift_x, shift_y) = (22.0 * (1.0 - zoom), -28.0 * (1.0 - zoom))
+    brush.at(shift_x, shift_y, () => draw_pennant(brush, word, is_lit), scale: zoom)
     draw_hen(brush, owner_of(word), if is_lit { :flapping } else { :running }, seconds + F64(lane))
   }, opacity: (1.0 - share) * 16.0)
 }

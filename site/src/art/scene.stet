@@ -2,7 +2,9 @@
 import ../rules/day { Day }
 import ../rules/sight { Sight }
 import ../rules/taunts { taunt }
-import ./banner { banner_y, draw_banner, draw_last_word, draw_stumble }
+import ./banner {
+  banner_bottom, banner_y, draw_banner, draw_last_word, draw_stumble, highest_banner_y,
+}
 import ./brush { Brush, mix }
 import ./camp { draw_camp }
 import ./foes { Mood, draw_foe, draw_speech }
@@ -86,14 +88,16 @@ fn mood_of(day: Day) -> Mood {
 
 // Words are drawn after the light, so that they're as easy to read at dusk as at noon.
 fn draw_words(brush: Brush, stage: Stage, day: Day, motion: Motion) {
+  // On a short stage the foe's speech moves down, out from behind the banner.
   (lair_x, lair_y) = stage.lair()
-  brush.at(lair_x - 82.0, lair_y - 112.0, () => draw_speech(brush, taunt(day)))
+  speech_y = max(lair_y - 112.0, banner_bottom(stage, day.chicken_in_reach() is not none) + 31.0)
+  brush.at(lair_x - 82.0, speech_y, () => draw_speech(brush, taunt(day)))
   draw_runners(brush, stage, day, motion.seconds)
   for payout in motion.payouts {
     brush.at(hero_x(stage, motion), stage.road(), () => draw_payout(brush, payout, motion.seconds))
   }
 
-  (x, y) = banner_jolt(day, motion)
+  (x, y) = banner_jolt(stage, day, motion)
   brush.at(stage.middle() + x, banner_y(stage) + y, () => {
     brush.at(
       0.0,
@@ -107,10 +111,11 @@ fn draw_words(brush: Brush, stage: Stage, day: Day, motion: Motion) {
 
 // A resumed word comes down from the pile, a new one comes up from the meadow, and either shakes at
 // a stumble.
-fn banner_jolt(day: Day, motion: Motion) -> (F64, F64) {
+fn banner_jolt(stage: Stage, day: Day, motion: Motion) -> (F64, F64) {
   if motion.is_calm { return (0.0, 0.0) }
   shake = 12.0 * motion.shake * (motion.seconds * 55.0).sin()
-  (shake, motion.drop * (if day.is_from_memory { -26.0 } else { 26.0 }))
+  headroom = min(banner_y(stage) - highest_banner_y(stage), 26.0)
+  (shake, motion.drop * (if day.is_from_memory { -headroom } else { 26.0 }))
 }
 
 fn draw_evening(brush: Brush, stage: Stage, day: Day, motion: Motion) {

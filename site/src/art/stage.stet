@@ -12,6 +12,20 @@ pub fn Stage.new(page_width: F64, page_height: F64) -> Stage {
   Stage { width: page_width / scale, height: page_height / scale, scale }
 }
 
+// How much to enlarge a drawing, so that its type is a little over `least_pixels` on the page.
+pub fn Stage.zoom(self, type_size: F64, least_pixels: F64) -> F64 {
+  max(1.0, (least_pixels + 0.2) / (type_size * @scale))
+}
+
+// How far down the figures and buttons of hud.css reach, over the middle of the stage. On a wide
+// one they keep to the corners.
+pub fn Stage.ceiling(self) -> F64 {
+  (page_width, page_height) = ((@width * @scale).round(), (@height * @scale).round())
+  if page_width < 520.0 { return 44.0 / @scale }
+  has_large_figures = page_height >= 400.0
+  if has_large_figures and page_width < 700.0 { 54.0 / @scale } else { 0.0 }
+}
+
 pub fn Stage.middle(self) -> F64 { @width / 2.0 }
 
 pub fn Stage.horizon(self) -> F64 { @height - 290.0 }
