@@ -42,6 +42,12 @@ view Page() {
 type Command = letter(u8) | chase | ask_bard | pause
 
 fn command_for(key: Str) -> Command? {
+  // A key gives a letter exactly if it's that letter, small or capital.
+  claim every letter: u8 {
+    (result == some(Command.letter(letter)))
+      == (letter is 'a'..='z' and key.size == 1 and (key[0] == letter or key[0] == letter - 32))
+  }
+
   if key == "Escape" { return :pause }
   match key.lower_ascii().bytes {
     [' '] => :chase
@@ -53,6 +59,7 @@ fn command_for(key: Str) -> Command? {
 
 fn press(event: KeyEvent) {
   claim Day.type_letter.calls.size <= 1
+  claim before game.type_letter(letter) { command_for(event.key) == some(Command.letter(letter)) }
 
   if event.ctrl or event.meta or event.alt { return }
   command = command_for(event.key) else return

@@ -1,5 +1,5 @@
 import test_tabs { BrowserTab, css, role, wait }
-import ./player { active_word, open_phone, start, text_of }
+import ./player { active_word, open_phone, start, start_over_until, text_of, type_keys }
 
 with test_tabs
 
@@ -41,3 +41,53 @@ test "every control is on a phone's screen, either way up" {
 }
 
 test "a computer has no keys on its screen" { expect not start().is_visible(css(".keyboard")) }
+
+const alphabet = "abcdefghijklmnopqrstuvwxyz"
+
+test "a touch screen has one key for each letter, and Space" {
+  tab = open_phone(320, 480)
+  tab.tap("Face the Troll")
+  expect tab.texts(css(".keyboard button")).sorted().join("") == "Space{alphabet}"
+}
+
+test "tapping out “unconquerable” wins its day with 13 eggs, and no stumble" {
+  set_time_limit(2m)
+  tab = open_phone(320, 480)
+  tab.tap("Face the Wizard")
+  start_over_until(tab, "unconquerable")
+  tap_keys(tab, "unconquerable")
+  expect text_of(tab, ".chip") == "13 eggs | 75 s"
+  wait(4s)
+  expect text_of(tab, "h1") == "The Wizard is vanquished"
+  tab.tap("Show the whole ballad")
+  expect text_of(tab, ".verse").contains("And never a letter was out of its place")
+}
+
+type Way = touch | small | capital
+
+fn give(tab: BrowserTab, way: Way, letter: Str) {
+  match way {
+    :touch => tap_keys(tab, letter)
+    :small => type_keys(tab, letter)
+    :capital => tab.press("shift+{letter}")
+  }
+}
+
+// No time passes between keys, so the clock counts the wrong letters, at two to a second.
+test "each of the 26 letters reaches the day once, by touch and by keyboard, small or capital" {
+  set_time_limit(5m)
+  for way in Way.all {
+    tab = open_phone(320, 480)
+    tab.tap("Face the Troll")
+    start_over_until(tab, "magnanimous")
+    give(tab, way, "m")
+    for at in 1..26 {
+      for _ in 0..2 { give(tab, way, alphabet[at..at + 1]) }
+      expect (way, text_of(tab, ".daylight")) == (way, "{60 - at} s")
+    }
+
+    for _ in 0..2 { give(tab, way, "a") }
+    expect (way, active_word(tab), text_of(tab, ".daylight")) == (way, "MAgnanimous", "35 s")
+    tab.close()
+  }
+}
