@@ -8,18 +8,9 @@ It's written in Stet, whose pages are experimental. It has been tried only in Ch
 
     stet run --watch    # serves it at http://127.0.0.1:8080
     stet test           # the page's tests need Chromium
+    stet test --scripts # also listens to the built site, which needs Python 3
     stet prove
     stet release        # writes the site to site/dist
-
-## Questions for the owner
-
-The brief is silent on these, and each is left as it was built.
-
-- **Should a word have to come from memory alone?** The bard sells it for five seconds. The running
-  hens hint at it for nothing: new ones match its next five letters, and the others bolt. They could
-  be held back while a word is hidden, but a resumed word would then seldom be interrupted.
-- **Should it be playable by ear?** A screen reader can read the words, but nothing announces a new
-  word or a hen in reach.
 
 ## How to play
 
@@ -44,15 +35,23 @@ in the browser, and earns up to three stars.
 - At the ballad, Space presses a button only if the player has moved the focus to it, and the game's
   other keys do nothing. Enter, with the focus unmoved, plays the same quest again.
 - A resumed word shows the letters already typed, and blanks for the rest. In the Dragon's mist it
-  shows only the last letter typed. New hens still match its hidden letters, which is a small hint.
+  shows only the last letter typed.
+- Memory gets two helps. The bard sells the word for five seconds. The running hens hint at it for
+  nothing: new ones match its next five letters, and those whose letter isn't coming bolt.
 - The sun waits for the first right letter. If the day is won early, it hurries down for the bard.
 - A frame that comes late takes at most a quarter of a second of daylight.
 - At most three hens run at once, and none is chased twice in a day.
-- In a small window the active word and the pennants keep to type of 11 pixels or more, and the pile,
+- On a small phone the active word and the pennants keep to type of 11 pixels or more, and the pile,
   the offer of a chase and the multiplier to 10. The banner moves down to clear the figures, and the
-  touch keys shrink, to no less than 30 pixels. The banner's caption, the foe's taunt and the notices
-  of a stumble or a payout still shrink with the picture, and the offer may cover the hero.
+  touch keys shrink, to no less than 30 pixels.
 - Mute ends every sound at once, playing or queued, in every tab. Unmuting brings none of them back.
+
+## Limits
+
+- The game can't be played by ear. A screen reader can read the words, but nothing announces a new
+  word or a hen in reach.
+- The smallest windows are 320×480 and 568×260. In those, the banner's caption, the foe's taunt and
+  the notice of a stumble are in type of 6 to 8 pixels, and an offer covers the hero's head.
 
 ## What's proved
 
@@ -88,8 +87,10 @@ These hold for every game, of the code in site/src/rules. They say nothing of a 
 These are about the page, and trust Stet's model of one, which is experimental.
 
 - **A key press gives the day at most one letter,** and so does the function that the touch keys call,
-  which is the only way for a letter to get there. That it's the letter on the key, and that a touch
-  makes just one call, are only tested.
+  which is the only way for a letter to get there. That a touch makes just one call is only tested.
+- **No key gives the day a letter other than its own,** on a keyboard, small or capital, or by touch.
+  The touch keys' rows hold each letter from a to z exactly once. That the keys are all drawn and
+  labeled, and that each one's letter does reach the day, are only tested.
 - **The banner can't give away a hidden letter.** It's drawn from a `Sight`, which stays the same
   whatever the hidden letters are, in the mist too, given the same running hens and the same owner of
   the active hen. Those two are hints that the game does give, like a word's length.
@@ -99,7 +100,8 @@ These are about the page, and trust Stet's model of one, which is experimental.
   aren't given the day, and keeps the game's state from all the drawings.
 - **A hen's banner writes its multiplier.**
 - **While the sound is muted, no more tones are queued.** This covers those that `ring` makes, which
-  today is all of them.
+  today is all of them, and package.stet keeps the browser's audio to its file. Cutting off the tones
+  that were already queued is only tested.
 
 No proof says where writing goes, or whether it can be seen.
 
@@ -113,13 +115,18 @@ No proof says where writing goes, or whether it can be seen.
   suspended and resumed words, in the mist, and at the day's end. They read the sun, the tiles, the
   egg marks, the pile of words and the lit pennant back from its pixels.
 - That the title, the controls, the pause and the couplet being sung fit 30 windows, from 568×260 and
-  320×480 up.
+  320×480 up. In each of those and at 375×553, the tests measure the touch keys, and the type of the
+  word, the pile, the pennants, the offer and the multiplier, which no figure or button may cover.
+  They do so in the one typeface that the testing machine has.
+- That the same writing has a contrast of 3 to 1 or more, in the pixels of one frame two chases deep.
+- That no key of the game disturbs the ballad, whether the day was won or lost.
+- That Mute silences each of the game's sounds. test/mute.py records the built site's samples.
 - The rest of the page: keys, touch, pausing, late frames, saved records, the figures that it shows,
   and that its text names no hidden word. After every event in those tests, a `tested claim` checks
   that dusk and the ballad come just when the day is over.
 
-The characters and the canvas's layout were checked by eye. The sounds are played in the tests, but
-nobody has listened to them. The words are repeated as text for screen readers, which hasn't been
+The characters and the canvas's layout were checked by eye. The sounds are recorded in the tests, but
+nobody has heard them. The words are repeated as text for screen readers, which hasn't been
 tried with one.
 
 ## The code
