@@ -26,6 +26,37 @@ A touch screen gets its own keys. A finished word pays an egg for each letter, t
 The eggs count only if the heroic word is finished before sunset. Each quest's best basket is kept
 in the browser, and earns up to three stars.
 
+## Market Day
+
+The title's fourth choice is a daily quest. The player's local date settles the foe, the heroic word,
+the orders and the luck of the hens. Monday and Thursday have the Troll, Wednesday and Saturday the
+Dragon, and the rest the Wizard, each with the usual rules. The heroic words have 11 to 17 letters,
+and none recurs within 30 dates. There are three orders:
+
+1. Catch a hen at ×N or more, with N from 4 to 7.
+2. Catch three of one villager's hens, who wear a ribbon.
+3. Recall N words, with N from 5 to 9. A word is recalled when it's finished after being suspended,
+   with no stumble or reminder while it was active since it first resumed. Each word counts once, the
+   heroic word included.
+
+An order pays no eggs. If the day is won, each filled order earns a rosette and a couplet.
+
+- Each date keeps its best win: most rosettes, then most eggs. The streak is the number of
+  consecutive dates with a rosette, ending today, or yesterday if today has none yet. The three
+  quests' records are kept apart.
+- A try counts only if its date was the local date when it was started, however late it ends. Any
+  other is marked "Practice", and saves nothing. "Play again" and "Start over" keep the date.
+- Copy puts the result and a link, such as `?market=2027-01-09`, before the ballad. A link can name
+  any real date from 2000 to 2099. Anything else gives today's market, with a notice.
+
+The ticket left these open:
+
+- A try starts when its button is pressed, and not at its first letter.
+- The same keys at the same moments bring the same hens, at any frame rate. The moments count from
+  the start of the try, without its pauses, since the hens run before the first letter as usual.
+- A linked date stays on the title until "Today's market" is pressed. A link to the local date is like
+  no link, so the title moves on at midnight. The streak that's shown is always today's.
+
 ## What the brief left open
 
 - A chase is a choice, so it takes Space. The matching letter went to the suspended word, so the
@@ -44,6 +75,8 @@ in the browser, and earns up to three stars.
 - On a small phone the active word and the pennants keep to type of 11 pixels or more, and the pile,
   the offer of a chase and the multiplier to 10. The banner moves down to clear the figures, and the
   touch keys shrink, to no less than 30 pixels.
+- The ballad's one-breath line breaks only beside a bracket, unless a piece is wider than the line. No
+  pattern comes twice in 16 consecutive chases, or in 16 consecutive couplets about catches.
 - Mute ends every sound at once, playing or queued, in every tab. Unmuting brings none of them back.
 
 ## Limits
