@@ -3,6 +3,11 @@ pub fn magnanimous_day() -> Day {
   Day { ..Day(:troll, 1), heroic_word: "magnanimous", errands: Errands("magnanimous") }
 }
 
+// A day against the Wizard whose heroic word is "indefatigable".
+pub fn wizard_day() -> Day {
+  Day { ..Day(:wizard, 1), heroic_word: "indefatigable", errands: Errands("indefatigable") }
+}
+
 // A day against the Dragon whose heroic word is "indestructibility".
 pub fn misty_day() -> Day {
   word: Word = "indestructibility"

@@ -1,28 +1,31 @@
 // All that the hero said in a day, in one breath, such as "mag(goos(scone)e)nanimous!".
 import ./day { Day }
 
+// Two phrases always meet at a bracket, so a line may break between them.
 pub data Phrase { text: Text, depth: Int }
 
 pub fn utterance(day: Day) -> List<Phrase> {
-  // `from` is where the active word was last started or resumed.
-  var phrases = List<Phrase>(), from = 0
+  // `from` is where the active word was last started or resumed. A bracket opens one that's new.
+  var phrases = List<Phrase>(), from = 0, bracket = ""
   for deed in day.deeds {
     match deed {
       :chased(_, suspended, depth) => {
-        phrases.push(Phrase { text: suspended.word[from..suspended.typed], depth: depth - 1 })
-        phrases.push(Phrase { text: "(", depth })
+        text = bracket + suspended.word[from..suspended.typed]
+        phrases.push(Phrase { text, depth: depth - 1 })
         from = 0
+        bracket = "("
       }
       :caught(word, resumed, depth) => {
-        phrases.push(Phrase { text: "{word[from..]})", depth })
+        phrases.push(Phrase { text: "{bracket}{word[from..]})", depth })
         from = resumed.typed
+        bracket = ""
       }
       :stumbled | :forgot(_) => continue
     }
   }
 
   text = match day.errands.active() {
-    some(active) => "{active.word[from..active.typed]}—"
+    some(active) => "{bracket}{active.word[from..active.typed]}—"
     none => "{day.heroic_word[from..]}!"
   }
 

@@ -1,10 +1,10 @@
-import ./day { magnanimous_day, play }
+import ./day { magnanimous_day, play, wizard_day }
 
 test "the utterance brackets each digression at the letter where it began" {
   var day = magnanimous_day()
   play(edit day, "mag(goozs(scone)e)n(nest)(toast)animous", ["goose", "scone", "nest", "toast"])
   expect in_one_breath(day) == "mag(goos(scone)e)n(nest)(toast)animous!"
-  expect utterance(day).map(phrase => phrase.depth) == [0, 1, 1, 2, 2, 1, 0, 1, 1, 0, 1, 1, 0]
+  expect utterance(day).map(phrase => phrase.depth) == [0, 1, 2, 1, 0, 1, 0, 1, 0]
 }
 
 test "a day that's cut short breaks off in the middle" {
@@ -12,4 +12,12 @@ test "a day that's cut short breaks off in the middle" {
   play(edit day, "mag(go(ott", ["goose", "otter"])
   day.pass_time(60_000)
   expect in_one_breath(day) == "mag(go(ott—"
+}
+
+test "the phrases, between which a line may break, meet only at brackets" {
+  var day = wizard_day()
+  said = "in(ne(er(rhub(but(toadstool)tercup)arb)rand)ctarine)defatigable"
+  play(edit day, said, ["nectarine", "errand", "rhubarb", "buttercup", "toadstool"])
+  expect utterance(day).map(phrase => phrase.text).join(" ")
+    == "in (ne (er (rhub (but (toadstool) tercup) arb) rand) ctarine) defatigable!"
 }
