@@ -16,7 +16,7 @@ pub fn compose(day: Day) -> List<Couplet> {
 }
 
 fn digressions(day: Day) -> List<Couplet> {
-  var couplets = List<Couplet>(), chases = 0, basket = List<Text>()
+  var couplets = List<Couplet>(), chases = 0, catches = 0, basket = List<Text>()
   deeds = day.deeds.filter(deed => deed != :stumbled)
   for at, deed in deeds {
     match deed {
@@ -28,7 +28,8 @@ fn digressions(day: Day) -> List<Couplet> {
         // Hens that are caught one after another share a couplet.
         basket.push(name(word))
         if deeds.get(at + 1) is some(:caught(_, _, _)) { continue }
-        couplets.push(about_catch(basket, resumed, depth - 1, chases))
+        couplets.push(about_catch(basket, resumed, depth - 1, catches))
+        catches += 1
         basket.clear()
       }
       :forgot(word) => {
@@ -48,9 +49,10 @@ fn digressions(day: Day) -> List<Couplet> {
   ]
 }
 
+// Chases take their patterns in turn, and so do the couplets about catches.
 fn about_chase(word: Word, suspended: Errand, depth: Int, turn: Int) -> Couplet {
   (said, hen, owner) = (broken_off(suspended), name(word), owner_of(word).name)
-  (first, second) = match turn % 8 {
+  (first, second) = match turn % 16 {
     0 => (
       "{said} said our hero, and meant to go on,",
       "but the {owner}’s hen {hen} had upped and was gone.",
@@ -79,9 +81,41 @@ fn about_chase(word: Word, suspended: Errand, depth: Int, turn: Int) -> Couplet 
       "The world heard {said}, and it waited for more,",
       "but the {owner}’s young {hen} was out of the door.",
     )
-    else => (
+    7 => (
       "Then {said} had to wait, as did all of the rest,",
       "since the {owner}’s dear {hen} had quitted her nest.",
+    )
+    8 => (
+      "Just {said} had been uttered when, over the wall,",
+      "flew the {owner}’s stout {hen}, with feathers and all.",
+    )
+    9 => (
+      "A promising {said} was abandoned, alas,",
+      "for the {owner}’s sly {hen}, at large in the grass.",
+    )
+    10 => (
+      "There was more after {said}, or so I’ve been told,",
+      "but the {owner}’s wild {hen} had fled from the fold.",
+    )
+    11 => (
+      "Right on {said} there arose a most terrible din:",
+      "it was {hen}, whom the {owner} had failed to shut in.",
+    )
+    12 => (
+      "Now, {said} was a start, and a good one at that,",
+      "till the {owner}’s mad {hen} ran off with a hat.",
+    )
+    13 => (
+      "Poor {said} was left lying, half said, in the lane,",
+      "for the {owner} had lost little {hen} again.",
+    )
+    14 => (
+      "Our hero reached {said} and was doing so well,",
+      "when the {owner}’s pet {hen} came past with a yell.",
+    )
+    else => (
+      "Down went {said}, like a spoon in a bowlful of stew,",
+      "as the {owner}’s bold {hen} came barreling through.",
     )
   }
 
@@ -90,15 +124,55 @@ fn about_chase(word: Word, suspended: Errand, depth: Int, turn: Int) -> Couplet 
 
 fn about_catch(hens: [Text], resumed: Errand, depth: Int, turn: Int) -> Couplet {
   (names, said) = (list(hens), broken_off(resumed))
-  (first, second) = match turn % 3 {
-    0 => ("Our hero got {names} in the sack,", "and to {said} (do you follow?) went hurrying back.")
-    1 => (
+  (first, second) = match turn % 16 {
+    0 => (
+      "So home went {names}, in feathered disgrace,",
+      "and {said} was picked up at the very same place.",
+    )
+    1 => ("Our hero got {names} in the sack,", "and to {said} (do you follow?) went hurrying back.")
+    2 => (
       "With {names} safely bagged, by a hair,",
       "we return now to {said}, and go on from there.",
     )
+    3 => (
+      "A pounce settled {names} for the day,",
+      "and from {said} our hero went on, come what may.",
+    )
+    4 => (
+      "The net fell on {names} with a plop,",
+      "and {said} carried on from the place of its stop.",
+    )
+    5 => ("Having tucked {names} under one arm,", "our hero found {said} had come to no harm.")
+    6 => ("That did for {names}, ruffled and cross,", "and {said} was recovered without any loss.")
+    7 => (
+      "Once {names} had been marched to the coop,",
+      "it was back round to {said}, thus closing the loop.",
+    )
+    8 => ("Farewell to {names}, led off by the wing,", "and hello to {said}, the previous thing.")
+    9 => (
+      "The hedge gave up {names} in the end,",
+      "and there waited {said}, like a patient old friend.",
+    )
+    10 => ("A crumb tempted {names} to a stand,", "and {said} was once more the matter in hand.")
+    11 => (
+      "When {names} had been fished from the brook,",
+      "there was {said} to finish, by hook or by crook.",
+    )
+    12 => (
+      "So much for {names}. A pause for some breath,",
+      "and {said} was brought back from the doorstep of death.",
+    )
+    13 => (
+      "In a bucket went {names}, with a cluck,",
+      "and {said}, which had stalled, came gently unstuck.",
+    )
+    14 => (
+      "The village had {names} back by tea,",
+      "and we’d got, I believe, up to {said}. Follow me.",
+    )
     else => (
-      "So home went {names}, in feathered disgrace,",
-      "and {said} was picked up at the very same place.",
+      "No more running for {names}. That’s that.",
+      "Now, {said} is the spot that our story was at.",
     )
   }
 
