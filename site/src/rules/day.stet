@@ -1,6 +1,7 @@
 // One day of play, from the first letter to the sunset. Nothing here knows about the page.
 import random { Rng }
 import ./errands { Errand, Errands, Word }
+import ./market { Market }
 import ./quests { Quest }
 import ./tiles { active_tiles }
 import ./words { chicken_words }
@@ -28,6 +29,8 @@ pub fn reward(word: Word, depth: Int) -> Int {
 
 pub type Day {
   pub readonly quest: Quest,
+  // This is none on the three quests.
+  pub readonly market: Market? = none,
   pub readonly heroic_word: Word,
   pub readonly errands: Errands,
   pub readonly yard: Yard,
@@ -56,6 +59,7 @@ pub type Day {
   claim every depth in 1..@errands.stack.size { was_chased(@errands.stack[depth].word, @deeds) }
   // Whatever is done to a day, even by a method that's added later:
   claim every method { @quest == old @quest and @heroic_word == old @heroic_word }
+  claim every method { @market == old @market }
   claim every method { keeps_suspended_words(old @errands.stack, @errands.stack) }
   claim every method { @ms_left <= old @ms_left and @eggs >= old @eggs }
   claim every method {
@@ -99,12 +103,25 @@ pub fn Day.new(quest: Quest, seed: Int) -> Day {
   claim result.yard.chickens.is_empty() and result.eggs == 0 and result.ms_left == quest.daylight_ms
   claim result.quest == quest and quest.heroic_words().has(result.heroic_word)
   claim result.deeds.is_empty() and result.just_typed is none
-  claim not result.has_begun and not result.is_from_memory
+  claim not result.has_begun and not result.is_from_memory and result.market is none
 
   var rng = random.new(seed)
   heroic_word = rng.choice(quest.heroic_words()) else panic("a quest has no heroic word")
   errands = Errands(heroic_word)
   Day { quest, heroic_word, errands, yard: Yard(), ms_left: quest.daylight_ms, rng }
+}
+
+pub fn Day.at_market(market: Market) -> Day {
+  claim result.market == market and result.quest == market.quest()
+  claim result.errands.stack == [Errand { word: market.heroic_word(), typed: 0 }]
+  claim result.yard.chickens.is_empty() and result.eggs == 0
+  claim result.ms_left == market.quest().daylight_ms
+  claim result.deeds.is_empty() and result.just_typed is none
+  claim not result.has_begun and not result.is_from_memory
+
+  (quest, heroic_word) = (market.quest(), market.heroic_word())
+  (errands, rng) = (Errands(heroic_word), random.new(market.date.day_number()))
+  Day { quest, market, heroic_word, errands, yard: Yard(), ms_left: quest.daylight_ms, rng }
 }
 
 pub fn Day.is_won(self) -> Bool {
