@@ -1,6 +1,7 @@
 // The bard's account of a day that's over.
 import ./day { Day }
 import ./errands { Errand, Word }
+import ./orders { rosettes }
 import ./villagers { owner_of }
 
 // `depth` is that of the digression that it tells of, or 0 for the quest itself.
@@ -12,7 +13,7 @@ pub fn compose(day: Day) -> List<Couplet> {
     second: "with a word for the {day.quest.foe}. And only the one.",
   }
 
-  [opening] + digressions(day) + [about_stumbles(day), ending(day)]
+  [opening] + digressions(day) + [about_stumbles(day), ending(day)] + about_rosettes(day)
 }
 
 fn digressions(day: Day) -> List<Couplet> {
@@ -215,6 +216,25 @@ fn ending(day: Day) -> Couplet {
     first: "But the sun went to bed, and the {day.quest.foe} did too,",
     second: "with {list(unfinished)} still only part through.",
   }
+}
+
+fn about_rosettes(day: Day) -> List<Couplet> {
+  market = day.market else return []
+  orders = market.orders()
+  rosettes(day).map(order => match order {
+    :deep_catch => Couplet {
+      first: "A rosette for a hen at ×{orders.multiplier} or more,",
+      second: "from deeper than sensible heroes explore.",
+    }
+    :ribboned_hens => Couplet {
+      first: "A rosette from the {orders.villager.name}, who wept to behold",
+      second: "three hens in their ribbons, brought in from the cold.",
+    }
+    :recall => Couplet {
+      first: "A rosette for {orders.words} words that were laid on the shelf,",
+      second: "and recalled with no slip, and no help from myself.",
+    }
+  })
 }
 
 fn broken_off(errand: Errand) -> Text { "“{errand.word[..errand.typed]}—”" }

@@ -1,9 +1,12 @@
 // Plays whole days, with nested chases, wrong letters and reminders, beside a diary that follows
 // only the keys. The basket, the utterance and the ballad all have to agree with it.
 import random
+import time
 import ./ballad { compose }
 import ./day { Day }
 import ./errands { Word }
+import ./market { Market, markets_between }
+import ./orders { Order, recalled_words, rosettes }
 import ./quests { Quest }
 import ./records { score }
 import ./utterance { in_one_breath }
@@ -12,7 +15,8 @@ import ./villagers { owner_of }
 // What one couplet has to mention, and how deep it is.
 data Entry { depth: Int, mentions: List<Text>, is_catch: Bool = false }
 
-data Begun { word: Word, said: Text = "" }
+// `slips` counts the stumbles and reminders in this word since it first resumed.
+data Begun { word: Word, said: Text = "", has_resumed: Bool = false, slips: Int = 0 }
 
 data Diary {
   begun: List<Begun>,
@@ -21,6 +25,8 @@ data Diary {
   stumbles: Int = 0,
   chased: List<Word> = [],
   catch_depths: List<Int> = [],
+  caught: List<Word> = [],
+  recalled: Int = 0,
   entries: List<Entry> = [],
 }
 
@@ -38,15 +44,22 @@ fn Diary.note_chase(edit self, word: Word) {
   @breath += "("
 }
 
+fn Diary.note_slip(edit self) {
+  if @top().has_resumed { @begun[@begun.size - 1].slips += 1 }
+}
+
 fn Diary.note_letter(edit self, letter: u8) {
   @breath.push(letter)
   @begun[@begun.size - 1].said.push(letter)
   word = copy @top().word
   if @top().said != word { return }
   @eggs += word.size * @begun.size
+  if @top().has_resumed and @top().slips == 0 { @recalled += 1 }
   _ = @begun.pop()
   if @begun.is_empty() { return }
 
+  @begun[@begun.size - 1].has_resumed = true
+  @caught.push(word)
   @breath += ")"
   @catch_depths.push(@begun.size)
 
@@ -70,7 +83,9 @@ fn play_out(edit day: Day, seed: Int, nerve: Int, slowness: Int) -> Diary {
     if roll == 0 {
       expect day.type_letter(if diary.next_letter() == 'q' { 'z' } else { 'q' }) == :stumbled
       if not diary.breath.is_empty() { diary.stumbles += 1 }
+      diary.note_slip()
     } else if roll == 1 and day.ask_bard() {
+      diary.note_slip()
       diary.entries.push(Entry {
         depth: diary.begun.size - 1,
         mentions: ["“It’s {diary.top().word},”"],
@@ -86,8 +101,18 @@ fn play_out(edit day: Day, seed: Int, nerve: Int, slowness: Int) -> Diary {
       diary.note_letter(letter)
     }
 
-    expect day.eggs == diary.eggs
+    expect day.eggs == diary.eggs and recalled_words(day) == diary.recalled
   }
+}
+
+fn Diary.rosettes(self, market: Market?) -> List<Order> {
+  orders = market?.orders() else return []
+  if not @begun.is_empty() { return [] }
+  var earned = List<Order>()
+  if @catch_depths.any(depth => depth + 1 >= orders.multiplier) { earned.push(:deep_catch) }
+  if @caught.count(word => owner_of(word) == orders.villager) >= 3 { earned.push(:ribboned_hens) }
+  if @recalled >= orders.words { earned.push(:recall) }
+  earned
 }
 
 fn expect_agreement(day: Day, diary: Diary) {
@@ -97,7 +122,11 @@ fn expect_agreement(day: Day, diary: Diary) {
   expect day.deepest_catch() == diary.catch_depths.max()
   expect in_one_breath(day) == diary.breath + (if is_won { "!" } else { "—" })
 
-  ballad = compose(day)
+  earned = diary.rosettes(day.market)
+  expect rosettes(day) == earned
+  sung = compose(day)
+  ballad = sung[..sung.size - earned.size]
+  expect sung[ballad.size..].all(couplet => couplet.first.starts_with("A rosette"))
   expect ballad.size == max(diary.entries.size, 1) + 3
   for at, entry in diary.entries {
     couplet = ballad[at + 1]
@@ -143,4 +172,29 @@ test "the bard keeps up with long days, won and lost" {
   }
 
   expect longest_won > 8 and longest_lost > 8
+}
+
+test "a market's rosettes and ballad agree with what the player did" (
+  date: time.Date,
+  seed: Int,
+  nerve: Nerve,
+  slowness: Slowness,
+) {
+  var day = Day.at_market(Market { date })
+  diary = play_out(edit day, seed, nerve, slowness)
+  expect_agreement(day, diary)
+}
+
+test "markets are won with each number of rosettes, and lost" {
+  var results = Set<(Bool, Int)>()
+  for market in markets_between("2027-01-01", "2027-01-14") {
+    for nerve in [0, 1, 3, 7] {
+      var day = Day.at_market(market)
+      diary = play_out(edit day, nerve, nerve, 250)
+      expect_agreement(day, diary)
+      results.add((day.is_won(), rosettes(day).size))
+    }
+  }
+
+  expect results.size == 5
 }
