@@ -1,7 +1,10 @@
 // What the page knows, and the ways in which that changes.
 import storage
 import ./art/motion { Motion }
+import ./calendar
 import ./rules/day { Day }
+import ./rules/market { Market }
+import ./rules/pace { Pace }
 import ./rules/quests { Quest }
 import ./rules/records { Records, score }
 import ./sound
@@ -19,6 +22,10 @@ pub var today = Day(:troll, 0)
 pub var motion = Motion {}
 pub var is_new_best = false
 
+// At the market, the day has been given its time up to this moment.
+var timed_until = Clock.monotonic()
+var pace = Pace()
+
 // The ballad names the words that were hidden, so it has to wait for the end of the day.
 tested claim (@screen is :dusk | :recital) == @today.is_over()
 
@@ -27,18 +34,56 @@ pub live records = @saved_records.value
 
 // Shows a quest's foe and country behind the title.
 pub fn preview(quest: Quest) {
-  if @screen == :title and quest != @today.quest { @today = Day(quest, 0) }
+  is_shown = quest == @today.quest and @today.market is none
+  if @screen == :title and not is_shown { @today = Day(quest, 0) }
 }
 
-pub fn begin(quest: Quest) {
-  @today = Day(quest, Random.below(1_000_000_000))
+pub fn preview_market() {
+  market = calendar.offered
+  if @screen == :title and @today.market != market { @today = Day.at_market(market) }
+}
+
+// One long sleep would miss a midnight that came while the device slept.
+task follow_the_date {
+  run while @screen == :title
+
+  loop {
+    calendar.refresh()
+    if @today.market is not none { preview_market() }
+    await sleep(1s)
+  }
+}
+
+pub fn begin(quest: Quest) { begin_day(Day(quest, Random.below(1_000_000_000))) }
+
+pub fn begin_offered_market() {
+  calendar.refresh()
+  begin_market(calendar.offered)
+}
+
+pub fn play_again() {
+  match @today.market {
+    some(market) => begin_market(market)
+    none => begin(@today.quest)
+  }
+}
+
+fn begin_market(market: Market) {
+  @timed_until = Clock.monotonic()
+  @pace = Pace()
+  begin_day(Day.at_market(market))
+}
+
+fn begin_day(take day: Day) {
+  @today = day
   @motion = fresh_motion()
   @screen = :playing
   sound.play_dawn()
 }
 
 pub fn go_home() {
-  @today = Day(@today.quest, 0)
+  calendar.refresh()
+  @today = if @today.market is none { Day(@today.quest, 0) } else { Day.at_market(calendar.offered) }
   @motion = fresh_motion()
   @screen = :title
 }
@@ -50,10 +95,12 @@ fn fresh_motion() -> Motion {
 }
 
 pub fn pause() {
+  keep_market_time()
   if @screen == :playing { @screen = :paused }
 }
 
 pub fn resume() {
+  keep_market_time()
   if @screen == :paused { @screen = :playing }
 }
 
@@ -69,6 +116,7 @@ pub fn type_letter(letter: u8) {
   claim Day.type_letter.calls.size <= 1
   claim before Day.type_letter(_, typed) { typed == letter }
 
+  keep_market_time()
   if @screen != :playing { return }
   outcome = @today.type_letter(letter)
   @motion.show_letter(outcome, @today)
@@ -80,6 +128,7 @@ pub fn chase() {
   // The letter that led to a chase isn't handed on to the hen's word.
   claim Day.type_letter never called
 
+  keep_market_time()
   if @screen != :playing { return }
   if not @today.chase() { return }
   @motion.show_new_word()
@@ -87,6 +136,7 @@ pub fn chase() {
 }
 
 pub fn ask_bard() {
+  keep_market_time()
   if @screen != :playing { return }
   if @today.ask_bard() { sound.play_lute(0) }
 }
@@ -95,8 +145,22 @@ pub fn pass_time(elapsed_ms: Int) {
   if @screen == :paused { return }
   ms = elapsed_ms.clamp(0, longest_frame_ms)
   @motion.advance(F64(ms) / 1000.0, @today)
-  if @screen != :playing { return }
+  keep_market_time()
+  if @screen != :playing or @today.market is not none { return }
   @today.pass_time(ms)
+  end_if_over()
+}
+
+// A market catches up with the clock at each key as well as each frame. Otherwise a key would count
+// from the frame before it, and the hens would depend on when the frames came.
+fn keep_market_time() {
+  if @today.market is none { return }
+
+  // What's rounded off here is left for the next call.
+  elapsed_ms = (Clock.monotonic() - @timed_until + 500us).ms()
+  @timed_until += Duration.from_ms(elapsed_ms)
+  if @screen != :playing { return }
+  @pace.pass_time(edit @today, min(elapsed_ms, longest_frame_ms))
   end_if_over()
 }
 
@@ -108,7 +172,7 @@ fn end_if_over() {
 
 // A save may run other code, so no claim could count the letters of a keystroke that made one.
 task keep_the_record {
-  run while @screen == :dusk
+  run while @screen == :dusk and @today.market is none
 
   (quest, eggs) = (@today.quest, score(@today))
   @is_new_best = eggs > 0 and @saved_records.change(it => it.add(quest, eggs))

@@ -8,7 +8,7 @@ pub view Pause(on.key: KeyEvent) {
     <p>"So will the sun. The {game.today.quest.foe} is used to it."</p>
     <div class="row">
       <button class="primary" autofocus on.click={game.resume()}>"Carry on"</button>
-      <button on.click={game.begin(game.today.quest)}>"Start over"</button>
+      <button on.click={game.play_again()}>"Start over"</button>
       <button on.click={game.go_home()}>"Quests"</button>
     </div>
   </dialog.Dialog>

@@ -39,7 +39,7 @@ pub view Recital() {
     aria-label="The bard’s ballad"
     tabindex="-1"
     autofocus
-    on.keydown.enter={if event.target_is_self { game.begin(game.today.quest) }}
+    on.keydown.enter={if event.target_is_self { game.play_again() }}
   >
     <Verdict/>
     <div class="scroll" tabindex="0" role="log" aria-label="Verses">
@@ -56,7 +56,7 @@ pub view Recital() {
       </div>
     </div>
     <footer>
-      <button class="primary" on.click={game.begin(game.today.quest)}>"Play again"</button>
+      <button class="primary" on.click={game.play_again()}>"Play again"</button>
       <button on.click={game.go_home()}>"Quests"</button>
       <CopyButton couplets={@couplets}/>
     </footer>

@@ -64,3 +64,20 @@ nav small { font-size: 14px; font-weight: normal; color: var(--ink); }
   nav small { display: block; font-size: 11px; line-height: 1.3; }
   nav .best { display: flex; gap: 0.5em; margin-top: 0; }
 }
+
+/* The market has a row of its own, unless there's room for four abreast. */
+.market { display: flex; grid-column: 1 / -1; gap: 6px 8px; }
+nav .stall { flex: 1; min-width: 0; }
+nav .stall strong { max-width: none; }
+
+@media (width >= 1100px) and (height >= 480px) {
+  nav { grid-template-columns: repeat(4, minmax(0, 21rem)); }
+  .market { flex-direction: column; grid-column: auto; }
+}
+
+@media (height < 480px) and (orientation: landscape) {
+  .title { top: max(5px, 2.5cqh); gap: 0.4em; }
+  nav { row-gap: 5px; padding-block: 4px 6px; }
+  nav button { padding-block: 2px; }
+  nav .stall { display: flex; gap: 1em; justify-content: center; min-height: 36px; padding-block: 0; }
+}

@@ -1,5 +1,6 @@
 // The first screen: how to play, and the quests to choose from.
 import ./art/hues { hue_at }
+import ./calendar
 import ./game
 import ./rules/quests { Quest }
 import ./rules/records { stars }
@@ -37,11 +38,12 @@ table blurb(quest: Quest) -> Str {
 pub view QuestMenu() {
   <nav aria-label="Quests">
     for quest in Quest.all {
+      is_chosen = quest == game.today.quest and game.today.market is none
       <button
         aria-label="Face the {quest.foe}"
         aria-describedby="about-{quest.name}"
-        class.chosen={quest == game.today.quest}
-        autofocus={quest == game.today.quest}
+        class.chosen={is_chosen}
+        autofocus={is_chosen}
         on.focus={game.preview(quest)}
         on.pointermove={game.preview(quest)}
         on.click={game.begin(quest)}
@@ -53,7 +55,31 @@ pub view QuestMenu() {
         </span>
       </button>
     }
+    <MarketChoice/>
   </nav>
+}
+
+view MarketChoice() {
+  live market = calendar.offered
+  live is_chosen = game.today.market is not none
+
+  <div class="market">
+    <button
+      class="stall"
+      aria-label="Market Day"
+      aria-describedby="about-market"
+      class.chosen={@is_chosen}
+      autofocus={@is_chosen}
+      on.focus={game.preview_market()}
+      on.pointermove={game.preview_market()}
+      on.click={game.begin_offered_market()}
+    >
+      <strong>"Market Day"</strong>
+      <span id="about-market">
+        <small class="date">"{@market.date}, the {@market.quest().foe}"</small>
+      </span>
+    </button>
+  </div>
 }
 
 view Best(quest: Quest) {

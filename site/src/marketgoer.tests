@@ -1,0 +1,31 @@
+// What the page's tests do at the market.
+import clock { FakeClock }
+import test_tabs { BrowserTab, open_blank_tab, wait }
+import time
+import ./rules/market { market_on }
+import ./rules/typist { ms_a_key, play_market }
+
+// The moment is written as in "2027-01-09T12:00:00Z".
+pub fn clock_at(moment: Str) -> FakeClock {
+  FakeClock { ms: time.parse(moment)?.ms() else panic("there's no such moment") }
+}
+
+pub fn open_title(address: Str = "/", browser: Str = "tab", zone: Str = "UTC") -> BrowserTab {
+  tab = open_blank_tab(browser: browser)
+  tab.set_time_zone(zone)
+  tab.resize(640, 400)
+  tab.visit(address)
+  tab.set_frame_rate(4)
+  tab
+}
+
+// The keys with which a typist earns three rosettes on this date.
+pub fn winning_keys(date: Str) -> Text { play_market(market_on(date), 4).1 }
+
+// Presses each key after the typist's 250 ms.
+pub fn type_steadily(tab: BrowserTab, keys: Str) {
+  for key in keys.chars {
+    wait(Duration.from_ms(ms_a_key))
+    tab.press(if key == ' ' { "space" } else { "{key}" })
+  }
+}
