@@ -54,6 +54,7 @@ kbd { padding: 0.05em 0.55em; font: inherit; font-weight: bold; color: var(--ink
 dialog { color: var(--ink); background: var(--parchment); border: 3px solid var(--ink); border-radius: 20px; }
 dialog h2 { font-size: 24px; }
 dialog p { font-size: 16px; }
+@media (height < 340px) { dialog:has(.orders) { padding-block: 8px; } }
 dialog::backdrop { background: #2b1d1a88; backdrop-filter: blur(12px); }
 
 /* A phone on its side has room for its keys beside the picture, but not under it. */

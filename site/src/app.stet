@@ -34,7 +34,8 @@ view Page() {
       <MuteButton/>
     </div>
     if game.screen == :title { <QuestMenu/> }
-    if game.screen is :playing | :paused { <Controls/> }
+    is_market_dusk = game.screen == :dusk and game.today.market is not none
+    if game.screen is :playing | :paused or is_market_dusk { <Controls/> }
     if game.screen == :paused { <Pause on.key={press(value)}/> }
   </main>
 }

@@ -1,18 +1,34 @@
 // The bar under the picture during a day.
 import ./game
 import ./keyboard { Keyboard }
+import ./orders { OrderList }
 import ./rules/advice { advice }
 import ./rules/day { reminder_ms }
 
 pub view Controls() {
-  <footer>
-    <Coach/>
-    <button class="bard" disabled={not game.today.can_ask_bard()} on.click={game.ask_bard()}>
-      <kbd aria-hidden="true">"?"</kbd>
-      "Ask the bard (−{reminder_ms / 1000} s)"
-    </button>
-    <Keyboard/>
+  <footer class.market={game.today.market is not none}>
+    if game.today.market is none { <Help/> } else { <MarketBoard/> }
+    if game.screen != :dusk { <Keyboard/> }
   </footer>
+}
+
+// The orders share the room that the help has on a quest. They stay through the dusk, since the
+// day's last letter can fill one.
+view MarketBoard() {
+  <div class="board" class.opening={not game.today.has_begun} class.dusk={game.screen == :dusk}>
+    <div class="progress" aria-live="polite">
+      <OrderList day={game.today} is_brief={game.today.has_begun}/>
+    </div>
+    if game.screen != :dusk { <Help/> }
+  </div>
+}
+
+view Help() {
+  <Coach/>
+  <button class="bard" disabled={not game.today.can_ask_bard()} on.click={game.ask_bard()}>
+    <kbd aria-hidden="true">"?"</kbd>
+    "Ask the bard (−{reminder_ms / 1000} s)"
+  </button>
 }
 
 view Coach() {

@@ -4,6 +4,7 @@ import ./art/motion { Motion }
 import ./calendar
 import ./rules/day { Day }
 import ./rules/market { Market }
+import ./rules/orders { filled_orders }
 import ./rules/pace { Pace }
 import ./rules/quests { Quest }
 import ./rules/records { Records, score }
@@ -83,7 +84,12 @@ fn begin_day(take day: Day) {
 
 pub fn go_home() {
   calendar.refresh()
-  @today = if @today.market is none { Day(@today.quest, 0) } else { Day.at_market(calendar.offered) }
+  @today = if @today.market is none {
+    Day(@today.quest, 0)
+  } else {
+    Day.at_market(calendar.offered)
+  }
+
   @motion = fresh_motion()
   @screen = :title
 }
@@ -118,9 +124,11 @@ pub fn type_letter(letter: u8) {
 
   keep_market_time()
   if @screen != :playing { return }
+  filled = filled_orders(@today).size
   outcome = @today.type_letter(letter)
   @motion.show_letter(outcome, @today)
   sound.play_letter(outcome, @today.errands.active()?.typed else 0, @today.errands.depth())
+  if filled_orders(@today).size > filled { sound.play_market_bell() }
   end_if_over()
 }
 

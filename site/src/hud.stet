@@ -1,6 +1,7 @@
 // The figures that lie over the picture during a day.
 import icons { Icon }
 import ./game
+import ./rules/orders { wears_ribbon }
 import ./rules/tiles { active_tiles, spell, suspended_tiles }
 
 pub view Hud() {
@@ -28,7 +29,12 @@ view Transcript() {
     </ol>
     <ul class="chickens" aria-label="Chickens">
       for chicken in game.today.yard.chickens key chicken.word {
-        <li class.in-reach={game.today.chicken_in_reach() == chicken}>{chicken.word}</li>
+        <li
+          class.in-reach={game.today.chicken_in_reach() == chicken}
+          aria-description={if wears_ribbon(chicken.word, game.today) { "in a ribbon" }}
+        >
+          {chicken.word}
+        </li>
       }
     </ul>
   </div>

@@ -2,6 +2,7 @@
 import clock { FakeClock }
 import test_tabs { BrowserTab, open_blank_tab, wait }
 import time
+import ./player { text_of }
 import ./rules/market { market_on }
 import ./rules/typist { ms_a_key, play_market }
 
@@ -29,3 +30,5 @@ pub fn type_steadily(tab: BrowserTab, keys: Str) {
     tab.press(if key == ' ' { "space" } else { "{key}" })
   }
 }
+
+pub fn orders_shown(tab: BrowserTab, place: Str) -> Text { text_of(tab, "{place} .orders li") }

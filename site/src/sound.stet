@@ -50,6 +50,13 @@ pub fn play_squawk() {
   tone(:sawtooth, 640.0, 1150.0, 0.19, 0.22, 0.08)
 }
 
+// It rings on after the catch or the win that filled the order.
+pub fn play_market_bell() {
+  for at, step in [13, 15, 13, 15] {
+    tone(:sine, pitch(step), pitch(step), 0.2 + 0.15 * F64(at), 1.4, 0.14)
+  }
+}
+
 pub fn play_sunset() {
   for at, step in [4, 2, 1, -1] { pluck(pitch(step), 0.3 * F64(at), 0.9) }
 }

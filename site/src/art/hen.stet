@@ -22,10 +22,15 @@ table breed_of(owner: Villager) -> Breed {
 
 pub type Gait = sitting | running | flapping
 
-pub fn draw_hen(brush: Brush, owner: Villager, gait: Gait, seconds: F64) {
+pub fn draw_hen(brush: Brush, owner: Villager, gait: Gait, seconds: F64, has_ribbon: Bool = false) {
   breed = breed_of(owner)
   if gait == :sitting {
-    brush.at(0.0, 10.0, () => draw_body(brush, breed, 0.0), turn: 0.06 * (seconds * 3.0).sin())
+    brush.at(
+      0.0,
+      10.0,
+      () => draw_body(brush, breed, 0.0, has_ribbon),
+      turn: 0.06 * (seconds * 3.0).sin(),
+    )
     return
   }
 
@@ -37,10 +42,10 @@ pub fn draw_hen(brush: Brush, owner: Villager, gait: Gait, seconds: F64) {
     brush.line("M1 {-12.0 - hop}l{side * stride * 10.0} 12h-6", "#e08a1e", 3.0)
   }
 
-  brush.at(0.0, -hop, () => draw_body(brush, breed, flap), turn: stride * 0.05 - 0.1)
+  brush.at(0.0, -hop, () => draw_body(brush, breed, flap, has_ribbon), turn: stride * 0.05 - 0.1)
 }
 
-fn draw_body(brush: Brush, breed: Breed, flap: F64) {
+fn draw_body(brush: Brush, breed: Breed, flap: F64, has_ribbon: Bool) {
   brush.shape("M-22-46c-4-8 3-10 5-6c0-8 8-7 7-1c5-5 9 1 3 7z", crimson)
   brush.shape("M-23-43l-10 4l10 4z", gold)
   brush.shape("M-22-35c-5 7 2 10 4 3z", crimson)
@@ -57,6 +62,17 @@ fn draw_body(brush: Brush, breed: Breed, flap: F64) {
     () => brush.shape("M0 0c5-4 15-3 22-1c-2 12-18 15-22 1z", breed.wing),
     turn: flap,
   )
+  if has_ribbon { brush.at(8.0, -41.0, () => draw_ribbon(brush), turn: 0.3) }
+}
+
+// The bow is as wide as her body, so that it shows on a small phone.
+fn draw_ribbon(brush: Brush) {
+  for part in ["M0-2l-14 24l9-2l5-12l5 12l9 2z", "M0 0C-26-32-30 20 0 0C26-32 30 20 0 0z"] {
+    brush.fill(part, "#ff3fa4")
+    brush.line(part, ink, 1.5)
+  }
+
+  brush.dot(0.0, -1.0, 3.5, "white")
 }
 
 pub const pennant_type = 22.0

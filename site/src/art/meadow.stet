@@ -1,9 +1,10 @@
 // The chickens that run through the meadow, from right to left.
 import ../rules/day { Day }
 import ../rules/errands { Word }
+import ../rules/orders { wears_ribbon }
 import ../rules/villagers { owner_of }
 import ./brush { Brush, mix, wrap }
-import ./hen { draw_hen, draw_pennant, pennant_type }
+import ./hen { Gait, draw_hen, draw_pennant, pennant_type }
 import ./stage { Stage }
 
 fn pennant_zoom(stage: Stage) -> F64 { stage.zoom(pennant_type, 11.0) }
@@ -20,7 +21,17 @@ pub fn draw_runners(brush: Brush, stage: Stage, day: Day, seconds: F64) {
   for chicken in day.yard.chickens.sorted_by(chicken => chicken.lane) {
     share = F64(chicken.run_ms) / F64(day.quest.crossing_ms)
     is_lit = day.chicken_in_reach() == chicken
-    draw_runner(brush, stage, chicken.word, chicken.lane, share, is_lit, seconds)
+    has_ribbon = wears_ribbon(chicken.word, day)
+    draw_runner(
+      brush,
+      stage,
+      chicken.word,
+      chicken.lane,
+      share,
+      is_lit,
+      seconds,
+      has_ribbon: has_ribbon,
+    )
   }
 }
 
@@ -41,6 +52,7 @@ fn draw_runner(
   share: F64,
   is_lit: Bool,
   seconds: F64,
+  has_ribbon: Bool = false,
 ) {
   (x, y) = runner_place(stage, lane, share)
   brush.at(x, y, () => {
@@ -50,6 +62,7 @@ fn draw_runner(
     zoom = pennant_zoom(stage)
     (shift_x, shift_y) = (22.0 * (1.0 - zoom), -28.0 * (1.0 - zoom))
     brush.at(shift_x, shift_y, () => draw_pennant(brush, word, is_lit), scale: zoom)
-    draw_hen(brush, owner_of(word), if is_lit { :flapping } else { :running }, seconds + F64(lane))
+    gait = if is_lit { Gait.flapping } else { Gait.running }
+    draw_hen(brush, owner_of(word), gait, seconds + F64(lane), has_ribbon: has_ribbon)
   }, opacity: (1.0 - share) * 16.0)
 }

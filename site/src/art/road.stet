@@ -1,6 +1,7 @@
 // The chase along the road: the hen ahead, the hero, and the hens that have been caught.
 import math { tau }
 import ../rules/day { Day }
+import ../rules/orders { wears_ribbon }
 import ../rules/villagers { owner_of }
 import ./brush { Brush, gold, ink, mix, scatter }
 import ./hen { Gait, draw_hen }
@@ -17,12 +18,13 @@ pub fn draw_chase(brush: Brush, stage: Stage, day: Day, motion: Motion) {
   caught = day.caught_words()
   for place, offset in motion.followers {
     owner = owner_of(caught[place])
+    has_ribbon = wears_ribbon(caught[place], day)
     gait = if motion.is_running() { Gait.running } else { Gait.sitting }
     seconds = motion.seconds + F64(place)
     brush.at(
       offset,
       4.0,
-      () => draw_hen(brush, owner, gait, seconds),
+      () => draw_hen(brush, owner, gait, seconds, has_ribbon: has_ribbon),
       scale: 0.68,
       facing: -facing(day),
     )
@@ -31,8 +33,13 @@ pub fn draw_chase(brush: Brush, stage: Stage, day: Day, motion: Motion) {
   depth = day.errands.depth()
   if depth > 0 {
     owner = owner_of(day.errands.stack[depth].word)
+    has_ribbon = wears_ribbon(day.errands.stack[depth].word, day)
     lead = 60.0 + stage.width * 0.19 * motion.gap
-    brush.at(-lead, 6.0, () => draw_hen(brush, owner, :flapping, motion.seconds))
+    brush.at(
+      -lead,
+      6.0,
+      () => draw_hen(brush, owner, :flapping, motion.seconds, has_ribbon: has_ribbon),
+    )
   }
 
   gear = if depth > 0 { Gear.net } else { Gear.sword }

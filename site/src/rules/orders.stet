@@ -1,5 +1,6 @@
 // How far a day at the market has got with the villagers' orders, and the rosettes that it earns.
 import ./day { Day, multiplier }
+import ./errands { Word }
 import ./market { Orders }
 import ./villagers { owner_of }
 
@@ -81,4 +82,8 @@ pub fn rosettes(day: Day) -> List<Order> {
   claim result.size <= 3
 
   if day.is_won() { filled_orders(day) } else { [] }
+}
+
+pub fn wears_ribbon(word: Word, day: Day) -> Bool {
+  day.market is some(market) and owner_of(word) == market.orders().villager
 }

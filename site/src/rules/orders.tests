@@ -1,7 +1,6 @@
 import ./ballad { compose }
 import ./day { magnanimous_day, play }
 import ./market { market_on }
-import ./errands { Word }
 
 // This date has the Troll and "unimpeachable". Its orders are ×4, the baker's hens and five words.
 pub fn bakers_day() -> Day {
