@@ -1,7 +1,7 @@
 // The bar under the picture during a day.
 import ./game
 import ./keyboard { Keyboard }
-import ./orders { OrderList }
+import ./order_list { OrderList }
 import ./rules/advice { advice }
 import ./rules/day { reminder_ms }
 

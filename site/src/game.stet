@@ -2,12 +2,14 @@
 import storage
 import ./art/motion { Motion }
 import ./calendar
+import ./ledger
 import ./rules/day { Day }
 import ./rules/market { Market }
 import ./rules/orders { filled_orders }
 import ./rules/pace { Pace }
 import ./rules/quests { Quest }
 import ./rules/records { Records, score }
+import ./rules/wins { is_practice, win_of }
 import ./sound
 
 // A frame that comes later than this counts as no longer, so a hiccup doesn't eat the daylight.
@@ -22,6 +24,10 @@ pub var screen = Screen.title
 pub var today = Day(:troll, 0)
 pub var motion = Motion {}
 pub var is_new_best = false
+
+// The local date when the latest try at the market was started.
+var started_on = calendar.local_date
+pub live is_practicing = is_practice(@today, @started_on)
 
 // At the market, the day has been given its time up to this moment.
 var timed_until = Clock.monotonic()
@@ -63,6 +69,7 @@ pub fn begin_offered_market() {
 }
 
 pub fn play_again() {
+  calendar.refresh()
   match @today.market {
     some(market) => begin_market(market)
     none => begin(@today.quest)
@@ -70,6 +77,7 @@ pub fn play_again() {
 }
 
 fn begin_market(market: Market) {
+  @started_on = calendar.local_date
   @timed_until = Clock.monotonic()
   @pace = Pace()
   begin_day(Day.at_market(market))
@@ -184,6 +192,12 @@ task keep_the_record {
 
   (quest, eggs) = (@today.quest, score(@today))
   @is_new_best = eggs > 0 and @saved_records.change(it => it.add(quest, eggs))
+}
+
+task keep_the_win {
+  run while @screen == :dusk and @today.market is not none
+
+  @is_new_best = win_of(@today, @started_on) is some(win) and ledger.keep(win)
 }
 
 task call_the_bard {

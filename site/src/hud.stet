@@ -16,6 +16,7 @@ pub view Hud() {
     <button class="icon round" aria-label="Pause" title="Pause (Esc)" on.click={game.pause()}>
       <Icon name={icons.pause}/>
     </button>
+    if game.is_practicing { <p class="practice">"Practice"</p> }
   </header>
   if not game.today.is_won() { <Transcript/> }
 }

@@ -1,8 +1,8 @@
 // What the page's tests do at the market.
 import clock { FakeClock }
-import test_tabs { BrowserTab, open_blank_tab, wait }
+import test_tabs { BrowserTab, css, open_blank_tab, wait }
 import time
-import ./player { text_of }
+import ./player { active_word, chase_next, text_of, type_keys }
 import ./rules/market { market_on }
 import ./rules/typist { ms_a_key, play_market }
 
@@ -32,3 +32,28 @@ pub fn type_steadily(tab: BrowserTab, keys: Str) {
 }
 
 pub fn orders_shown(tab: BrowserTab, place: Str) -> Text { text_of(tab, "{place} .orders li") }
+
+// Wins with `depth` hens, each inside the last, and waits for the ballad. Returns the eggs.
+pub fn win_nested(tab: BrowserTab, depth: Int) -> Int {
+  var owed = "", eggs = active_word(tab).size
+  for level in 1..=depth {
+    owed = chase_next(tab, patience: 250ms).rest + owed
+    eggs += (level + 1) * active_word(tab).size
+  }
+
+  type_keys(tab, active_word(tab) + owed)
+  wait(3250ms)
+  eggs
+}
+
+// Saves a win, as another tab would.
+pub fn store_win(tab: BrowserTab, date: Str, rosettes: Int, eggs: Int) {
+  text = "\{\"date\": \"{date}\", \"rosettes\": {rosettes}, \"eggs\": {eggs}}"
+  tab.store_file("wins/{date} {rosettes} {eggs}", text.bytes)
+}
+
+// What the title says of the market.
+pub fn stall(tab: BrowserTab) -> Text {
+  wait(250ms)
+  "{tab.name_of(css(".stall .rosettes"))} | {text_of(tab, ".date, .result, .streak")}"
+}

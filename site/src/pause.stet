@@ -1,13 +1,18 @@
 import widgets/dialog
 import ./game
-import ./orders { OrderList }
+import ./order_list { OrderList }
 
 // A keydown never leaves a dialog, so `on.key` hands it to the page.
 pub view Pause(on.key: KeyEvent) {
   <dialog.Dialog aria-label="Paused" on.close={game.resume()} on.keydown={on.key(event)}>
     <h2>"The hens will wait"</h2>
     <p>"So will the sun. The {game.today.quest.foe} is used to it."</p>
-    if game.today.market is not none { <div class="market"><OrderList day={game.today}/></div> }
+    if game.today.market is not none {
+      <div class="market">
+        if game.is_practicing { <strong class="practice">"Practice"</strong> }
+        <OrderList day={game.today}/>
+      </div>
+    }
     <div class="row">
       <button class="primary" autofocus on.click={game.resume()}>"Carry on"</button>
       <button on.click={game.play_again()}>"Start over"</button>

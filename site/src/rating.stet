@@ -7,3 +7,11 @@ pub view Stars(count: Int) {
     }
   </span>
 }
+
+pub view Rosettes(count: Int) {
+  <span class="rosettes" role="img" aria-label="{count} of 3 rosettes">
+    for rosette in 1..=3 {
+      <span class.earned={rosette <= count}><Icon name={icons.award}/></span>
+    }
+  </span>
+}

@@ -21,6 +21,7 @@ h1 { margin: 0 0 0.3em; font-size: 1.8em; font-weight: bold; line-height: 1.15; 
 .tally li { margin: 0; }
 .basket { display: flex; gap: 0.3em; align-items: center; padding: 0.15em 0.7em; font-weight: bold; background: var(--gold); border-radius: 1em; }
 
+.market { margin-top: 0.5em; font-size: 0.85em; }
 .standing { margin: 0.5em 0 0; font-size: 0.92em; color: var(--faded); }
 
 /* A reversed column stays scrolled to its end as verses arrive, unless the reader has scrolled away. */
@@ -61,6 +62,7 @@ footer { display: flex; flex-wrap: wrap; gap: 0.6em; padding: 0.8em 1.5em; backg
   header, .scroll, footer { padding: 0.4em 1em; }
   h1 { margin-bottom: 0.15em; font-size: 1.2em; }
   .tally, .standing { margin: 0; font-size: 0.85em; }
+  .market { margin-top: 1px; font-size: 11px; }
   footer button { min-height: 34px; padding-block: 0; font-size: 14px; }
 }
 

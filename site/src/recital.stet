@@ -2,12 +2,17 @@
 import icons { Icon }
 import ./art/hues { hue_at }
 import ./game
+import ./ledger
+import ./order_list { OrderList }
 import ./rules/ballad { Couplet, compose }
 import ./rules/day { multiplier }
+import ./rules/market { Market }
+import ./rules/orders { rosettes }
 import ./rules/records { next_star, score, stars }
 import ./rules/utterance { in_one_breath, utterance }
+import ./rules/wins { best_on }
 import ./sound
-import ./rating { Stars }
+import ./rating { Rosettes, Stars }
 
 const couplet_time = 2600ms
 
@@ -70,7 +75,12 @@ view Verdict() {
   <header>
     if @today.is_won() {
       <h1>
-        "The {@today.quest.foe} is vanquished "<Stars count={stars(@today.quest, score(@today))}/>
+        "The {@today.quest.foe} is vanquished "
+        if @today.market is none {
+          <Stars count={stars(@today.quest, score(@today))}/>
+        } else {
+          <Rosettes count={rosettes(@today).size}/>
+        }
       </h1>
     } else {
       <h1>"The sun set first"</h1>
@@ -83,7 +93,12 @@ view Verdict() {
       <li>"{@today.caught_words().size.with_noun("hen", "hens")} caught"</li>
       if @today.deepest_catch() is some(depth) { <li>"Deepest catch ×{multiplier(depth)}"</li> }
     </ul>
-    <p class="standing">{standing()}</p>
+    if @today.market is some(market) {
+      <div class="market"><OrderList day={@today}/></div>
+      <p class="standing">"Market Day {market.date}. {market_standing(market)}"</p>
+    } else {
+      <p class="standing">{standing()}</p>
+    }
   </header>
 }
 
@@ -94,6 +109,14 @@ fn standing() -> Text {
   record = if game.is_new_best { "A new best!" } else { "Your best is {best}." }
   goal = next_star(quest, best) else return record
   "{record} The next star takes {goal} eggs."
+}
+
+fn market_standing(market: Market) -> Text {
+  if game.is_practicing { return "Practice, so nothing is saved." }
+  if not game.today.is_won() { return "Only a win earns rosettes." }
+  if game.is_new_best { return "A new best!" }
+  best = best_on(ledger.wins, market.date) else return ""
+  "Best: {best.rosettes} of 3 rosettes, {best.eggs} eggs."
 }
 
 view Verse(couplet: Couplet) {

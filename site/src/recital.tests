@@ -1,5 +1,6 @@
 import test_tabs { BrowserTab, css, wait }
 import ./layout { windows }
+import ./marketgoer { win_nested }
 import ./player { active_word, chase_next, start, text_of, type_keys }
 
 with test_tabs
@@ -230,13 +231,6 @@ test "an Enter that shows the whole ballad doesn't lose it, even if it's held or
   expect tab.count(css(".verse")) == 5
 }
 
-// Chases `count` hens, each inside the last, and wins.
-fn win_nested(tab: BrowserTab, count: Int) {
-  var owed = ""
-  for _ in 0..count { owed = chase_next(tab, patience: 200ms).rest + owed }
-  type_keys(tab, active_word(tab) + owed)
-}
-
 // The pieces of the one-breath line that are cut in two, at this size or in any other window.
 fn find_broken_pieces(tab: BrowserTab) -> List<Text> {
   var broken = List<Text>()
@@ -258,8 +252,7 @@ fn find_broken_pieces(tab: BrowserTab) -> List<Text> {
 test "the one-breath line breaks only beside a bracket, in every window" {
   set_time_limit(5m)
   tab = start("Face the Wizard")
-  win_nested(tab, 9)
-  wait(4s)
+  _ = win_nested(tab, 9)
   expect find_broken_pieces(tab) == []
 
   // It does take several lines.

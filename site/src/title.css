@@ -69,6 +69,7 @@ nav small { font-size: 14px; font-weight: normal; color: var(--ink); }
 .market { display: flex; grid-column: 1 / -1; gap: 6px 8px; }
 nav .stall { flex: 1; min-width: 0; }
 nav .stall strong { max-width: none; }
+nav .standing { display: flex; flex-wrap: wrap; gap: 0 0.7em; align-items: center; justify-content: center; }
 
 @media (width >= 1100px) and (height >= 480px) {
   nav { grid-template-columns: repeat(4, minmax(0, 21rem)); }

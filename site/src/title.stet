@@ -2,9 +2,11 @@
 import ./art/hues { hue_at }
 import ./calendar
 import ./game
+import ./ledger
 import ./rules/quests { Quest }
 import ./rules/records { stars }
-import ./rating { Stars }
+import ./rules/wins { best_on, streak }
+import ./rating { Rosettes, Stars }
 
 pub view Title() {
   <div class="title">
@@ -62,6 +64,8 @@ pub view QuestMenu() {
 view MarketChoice() {
   live market = calendar.offered
   live is_chosen = game.today.market is not none
+  live best = best_on(ledger.wins, @market.date)
+  live days = streak(ledger.wins, calendar.local_date)
 
   <div class="market">
     <button
@@ -77,6 +81,13 @@ view MarketChoice() {
       <strong>"Market Day"</strong>
       <span id="about-market">
         <small class="date">"{@market.date}, the {@market.quest().foe}"</small>
+        <small class="standing">
+          <Rosettes count={@best?.rosettes else 0}/>
+          <span class="result">
+            if @best is some(best) { "Best: {best.eggs} eggs" } else { "Not yet won" }
+          </span>
+          <span class="streak">"Streak: {@days}"</span>
+        </small>
       </span>
     </button>
   </div>
