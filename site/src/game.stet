@@ -21,7 +21,7 @@ const dusk_time = 3s
 pub type Screen = title | playing | paused | dusk | recital
 
 pub var screen = Screen.title
-pub var today = Day(:troll, 0)
+pub var today = if calendar.link == :absent { Day(:troll, 0) } else { Day.at_market(calendar.offered) }
 pub var motion = Motion {}
 pub var is_new_best = false
 
@@ -91,6 +91,7 @@ fn begin_day(take day: Day) {
 }
 
 pub fn go_home() {
+  if calendar.link == :unreadable { calendar.drop_link() }
   calendar.refresh()
   @today = if @today.market is none {
     Day(@today.quest, 0)

@@ -1,4 +1,5 @@
 // The end of a day: what it came to, and the bard's ballad, a couplet at a time.
+import browser
 import icons { Icon }
 import ./art/hues { hue_at }
 import ./game
@@ -9,6 +10,7 @@ import ./rules/day { multiplier }
 import ./rules/market { Market }
 import ./rules/orders { rosettes }
 import ./rules/records { next_star, score, stars }
+import ./rules/sharing { heading }
 import ./rules/utterance { in_one_breath, utterance }
 import ./rules/wins { best_on }
 import ./sound
@@ -137,7 +139,13 @@ view CopyButton(couplets: [Couplet]) {
     restart if running
 
     verses = couplets.map(couplet => "{couplet.first}\n{couplet.second}")
-    was_copied = await Clipboard.write(([in_one_breath(game.today)] + verses).join("\n\n"))
+    var parts = [in_one_breath(game.today)] + verses
+    if game.today.market is some(market) {
+      page = window.location.origin + window.location.pathname
+      parts.insert(0, heading(game.today, market, game.is_practicing, page))
+    }
+
+    was_copied = await Clipboard.write(parts.join("\n\n"))
     @label = if was_copied { "Copied" } else { "Couldn’t copy" }
     await sleep(2s)
     @label = "Copy"

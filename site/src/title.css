@@ -70,6 +70,12 @@ nav small { font-size: 14px; font-weight: normal; color: var(--ink); }
 nav .stall { flex: 1; min-width: 0; }
 nav .stall strong { max-width: none; }
 nav .standing { display: flex; flex-wrap: wrap; gap: 0 0.7em; align-items: center; justify-content: center; }
+nav .today { align-content: center; padding-block: 0; font-size: 14px; }
+.notice { align-self: center; margin: 0; font-size: 14px; line-height: 1.2; color: var(--gold); }
+
+@media (width < 620px) {
+  nav .today, .notice { flex: none; width: 64px; font-size: 11px; }
+}
 
 @media (width >= 1100px) and (height >= 480px) {
   nav { grid-template-columns: repeat(4, minmax(0, 21rem)); }
@@ -81,4 +87,5 @@ nav .standing { display: flex; flex-wrap: wrap; gap: 0 0.7em; align-items: cente
   nav { row-gap: 5px; padding-block: 4px 6px; }
   nav button { padding-block: 2px; }
   nav .stall { display: flex; gap: 1em; justify-content: center; min-height: 36px; padding-block: 0; }
+  nav .today, .notice { flex: none; width: 120px; min-height: 0; font-size: 11px; }
 }

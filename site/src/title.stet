@@ -64,11 +64,19 @@ pub view QuestMenu() {
 view MarketChoice() {
   live market = calendar.offered
   live is_chosen = game.today.market is not none
+  live is_practice = @market.date != calendar.local_date
   live best = best_on(ledger.wins, @market.date)
   live days = streak(ledger.wins, calendar.local_date)
 
+  fn choose_today() {
+    calendar.drop_link()
+    game.preview_market()
+    Window.focus("market")
+  }
+
   <div class="market">
     <button
+      id="market"
       class="stall"
       aria-label="Market Day"
       aria-describedby="about-market"
@@ -78,7 +86,7 @@ view MarketChoice() {
       on.pointermove={game.preview_market()}
       on.click={game.begin_offered_market()}
     >
-      <strong>"Market Day"</strong>
+      <strong>"Market Day" if @is_practice { <small class="practice">" (Practice)"</small> }</strong>
       <span id="about-market">
         <small class="date">"{@market.date}, the {@market.quest().foe}"</small>
         <small class="standing">
@@ -90,6 +98,10 @@ view MarketChoice() {
         </small>
       </span>
     </button>
+    if @is_practice { <button class="today" on.click={choose_today()}>"Today’s market"</button> }
+    if calendar.link == :unreadable {
+      <p class="notice" role="alert">"That link has no market. This is today’s."</p>
+    }
   </div>
 }
 
