@@ -25,10 +25,10 @@ footer.market { grid-template-columns: minmax(0, 1fr); gap: 3px; padding-block: 
 .board { display: grid; grid-template: auto minmax(0, 1fr) / minmax(0, 1fr) auto; gap: 1px 8px; align-items: center; height: 5em; font-size: clamp(11px, min(2.3dvh, 3.1vw), 17px); }
 .progress { grid-column: 1 / -1; }
 .board .coach { height: auto; font-size: 1em; line-height: 1.1; }
-.board .bard { min-height: 0; height: min(42px, 3em); padding-block: 0; }
+.board .bard { min-height: 0; height: min(42px, 100% - 3px); padding-block: 0; }
 
 .opening { grid-template-columns: minmax(0, 1fr); justify-items: center; }
-.opening .progress { font-size: 0.95em; }
+.opening .progress { width: min(100%, 32em); font-size: 0.95em; }
 .opening .bard { display: none; }
 .dusk { height: auto; }
 

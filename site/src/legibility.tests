@@ -58,7 +58,7 @@ fn find_faults(tab: BrowserTab) -> List<Text> {
   var faults = List<Text>()
   words = read_words(tab)
   canvas = tab.bounding_box(css("canvas"))
-  covers = tab.bounding_boxes(css(".chip, .stage button"))
+  covers = tab.bounding_boxes(css(".chip, .stage button, .practice"))
   parts = [
     (words.tiles, 11.0),
     (words.pennants, 11.0),
@@ -84,8 +84,11 @@ fn find_faults(tab: BrowserTab) -> List<Text> {
 
   stage = Stage(canvas.width, canvas.height)
   above_banner = BoundingBox { ..canvas, height: (banner_y(stage) - 62.0) * stage.scale }
+  for figure in tab.bounding_boxes(css(".chip, .stage button")) {
+    if not fits(figure, above_banner) { faults.push("a figure reaches the banner") }
+  }
+
   for cover in covers {
-    if not fits(cover, above_banner) { faults.push("a figure reaches the banner") }
     if covers.count(other => other.overlaps(cover)) > 1 { faults.push("two figures overlap") }
   }
 
@@ -98,7 +101,7 @@ fn shorten_frames(tab: BrowserTab) {
   wait(200ms)
 }
 
-fn expect_no_fault_in_any_window(tab: BrowserTab) {
+pub fn expect_no_fault_in_any_window(tab: BrowserTab) {
   shorten_frames(tab)
   var faults = List<Text>()
   for (width, height) in windows() + [(375, 553)] {

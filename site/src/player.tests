@@ -11,11 +11,11 @@ pub fn start(quest: Str = "Face the Troll") -> BrowserTab {
   tab
 }
 
-pub fn open_phone(width: Int, height: Int) -> BrowserTab {
+pub fn open_phone(width: Int, height: Int, address: Str = "/") -> BrowserTab {
   tab = open_blank_tab()
   tab.add_touch_screen()
   tab.resize(width, height)
-  tab.visit("/")
+  tab.visit(address)
   tab.set_frame_rate(5)
   tab
 }

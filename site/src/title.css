@@ -69,12 +69,22 @@ nav small { font-size: 14px; font-weight: normal; color: var(--ink); }
 .market { display: flex; grid-column: 1 / -1; gap: 6px 8px; }
 nav .stall { flex: 1; min-width: 0; }
 nav .stall strong { max-width: none; }
+nav .practice { display: inline; }
 nav .standing { display: flex; flex-wrap: wrap; gap: 0 0.7em; align-items: center; justify-content: center; }
 nav .today { align-content: center; padding-block: 0; font-size: 14px; }
 .notice { align-self: center; margin: 0; font-size: 14px; line-height: 1.2; color: var(--gold); }
 
 @media (width < 620px) {
   nav .today, .notice { flex: none; width: 64px; font-size: 11px; }
+}
+
+/* On the shortest phones, the quests make room for the market. */
+@media (width < 620px) and (height < 540px) {
+  nav { gap: 7px; padding: 6px 6px 8px; }
+  nav button { gap: 0; padding-block: 3px; }
+  nav strong { font-size: 14px; }
+  nav small { line-height: 1.2; }
+  nav .best { margin-top: 0; }
 }
 
 @media (width >= 1100px) and (height >= 480px) {
