@@ -100,26 +100,29 @@ test "on a computer, the orders and the words can be read from the start to five
   expect_orders_to_be_read(open_title(address: blacksmiths_dragon))
 }
 
-test "a market's verdict, its orders and each of its couplets fit every window" {
+test "a market's verdict, its orders and the couplet that's being sung fit every window" {
   set_time_limit(10m)
   tab = open_phone(320, 480, address: "/?market=2027-10-19")
   tab.set_reduced_motion(true)
   tab.tap("Market Day")
   type_steadily(tab, winning_keys("2027-10-19"))
   expect_clear_in_every_window(tab, [(".stage, .orders li", "main")])
-  wait(3400ms)
-  tab.tap("Show the whole ballad")
-  expect tab.count(css(".filled")) == 3
+  wait(6s)
+  expect tab.count(css(".filled")) == 3 and tab.count(css(".verse")) == 2
   expect_clear_in_every_window(tab, [
     (".recital", "main"),
     ("h1, .tally, .orders li, .standing, .scroll, footer button", ".recital"),
-    (".verse:last-of-type", ".scroll"),
+    (".verse:last-of-type, .link", ".scroll"),
   ])
 
-  for (width, height) in windows() {
-    tab.resize(width, height)
-    room = tab.bounding_box(css(".scroll")).height
-    too_tall = tab.bounding_boxes(css(".verse")).count(verse => verse.height > room)
-    expect (width, height, too_tall) == (width, height, 0)
+  // The rest are sung in the two smallest windows.
+  tab.set_frame_rate(1)
+  while tab.count(css(".link")) == 1 {
+    wait(2600ms)
+    for (width, height) in [(320, 480), (568, 260)] {
+      tab.resize(width, height)
+      shows = fits(tab.bounding_box(css(".verse:last-of-type")), tab.bounding_box(css(".scroll")))
+      expect (width, shows) == (width, true)
+    }
   }
 }

@@ -50,6 +50,8 @@ footer { display: flex; flex-wrap: wrap; gap: 0.6em; padding: 0.8em 1.5em; backg
 @container (aspect-ratio <= 1.25) {
   .recital { inset: 4px 4px clamp(4px, 100cqh - 430px, min(28cqh, 42cqw)); width: auto; font-size: clamp(14px, 2.2cqw, 20px); }
   header, .scroll, footer { padding-inline: 1em; }
+  .recital:has(.market) { bottom: clamp(4px, 100cqh - 520px, min(28cqh, 42cqw)); }
+  .market { font-size: 0.78em; }
   h1 { margin-inline-end: 30px; font-size: 1.3em; }
   .tally { column-gap: 0.7em; font-size: 0.9em; }
   footer { gap: 6px; }
@@ -62,8 +64,13 @@ footer { display: flex; flex-wrap: wrap; gap: 0.6em; padding: 0.8em 1.5em; backg
   header, .scroll, footer { padding: 0.4em 1em; }
   h1 { margin-bottom: 0.15em; font-size: 1.2em; }
   .tally, .standing { margin: 0; font-size: 0.85em; }
+  .recital:has(.market) { width: max(60%, 510px); }
   .market { margin-top: 1px; font-size: 11px; }
   footer button { min-height: 34px; padding-block: 0; font-size: 14px; }
+}
+
+@container (height < 320px) {
+  .recital:has(.market) .scroll { font-size: 12px; }
 }
 
 @media (prefers-reduced-motion: reduce) {
