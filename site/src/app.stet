@@ -3,6 +3,7 @@ import ./art/scene { draw_scene, draw_title_scene }
 import ./controls { Controls }
 import ./game
 import ./hud { Hud }
+import ./ledger
 import ./mute { MuteButton }
 import ./pause { Pause }
 import ./picture { Picture }
@@ -19,6 +20,9 @@ claim never uses Day.type_letter except [game.type_letter]
 
 // All sound goes by way of `tone`, which is proved to keep quiet when it's muted.
 claim never uses sound.ring except [sound.tone]
+
+// A win reaches the ledger by one way only, which leaves out practice.
+claim never uses ledger.keep except [game.keep_try]
 
 with Lettering = CanvasLettering {}
 

@@ -1,5 +1,6 @@
 // What the page knows, and the ways in which that changes.
 import storage
+import time { Date }
 import ./art/motion { Motion }
 import ./calendar
 import ./ledger
@@ -21,7 +22,13 @@ const dusk_time = 3s
 pub type Screen = title | playing | paused | dusk | recital
 
 pub var screen = Screen.title
-pub var today = if calendar.link == :absent { Day(:troll, 0) } else { Day.at_market(calendar.offered) }
+
+pub var today = if calendar.link == :absent {
+  Day(:troll, 0)
+} else {
+  Day.at_market(calendar.offered)
+}
+
 pub var motion = Motion {}
 pub var is_new_best = false
 
@@ -198,7 +205,13 @@ task keep_the_record {
 task keep_the_win {
   run while @screen == :dusk and @today.market is not none
 
-  @is_new_best = win_of(@today, @started_on) is some(win) and ledger.keep(win)
+  @is_new_best = keep_try(@today, @started_on)
+}
+
+fn keep_try(day: Day, start_date: Date) -> Bool {
+  claim before ledger.keep(win) { win_of(day, start_date) == win }
+
+  win_of(day, start_date) is some(win) and ledger.keep(win)
 }
 
 task call_the_bard {

@@ -86,7 +86,9 @@ view MarketChoice() {
       on.pointermove={game.preview_market()}
       on.click={game.begin_offered_market()}
     >
-      <strong>"Market Day" if @is_practice { <small class="practice">" (Practice)"</small> }</strong>
+      <strong>
+        "Market Day" if @is_practice { <small class="practice">" (Practice)"</small> }
+      </strong>
       <span id="about-market">
         <small class="date">"{@market.date}, the {@market.quest().foe}"</small>
         <small class="standing">
@@ -98,7 +100,9 @@ view MarketChoice() {
         </small>
       </span>
     </button>
-    if @is_practice { <button class="today" on.click={choose_today()}>"Today’s market"</button> }
+    if @is_practice {
+      <button class="today" on.click={choose_today()}>"Today’s market"</button>
+    }
     if calendar.link == :unreadable {
       <p class="notice" role="alert">"That link has no market. This is today’s."</p>
     }

@@ -71,12 +71,19 @@ pub fn streak(wins: [Win], today: Date) -> Int {
   claim every day_number in end - result + 1..=end { has_rosette(wins, day_number) }
 
   var days = Set<Int>()
-  for win in wins {
+  for at, win in wins {
+    invariant every day_number: Int { days.has(day_number) == has_rosette(wins[..at], day_number) }
+
     if win.rosettes > 0 { days.add(win.date.day_number()) }
   }
 
   last = Int(today.day_number()) - (if days.has(today.day_number()) { 0 } else { 1 })
   var length = 0
-  while days.has(last - length) { length += 1 }
+  while days.has(last - length) {
+    invariant length >= 0 and every day_number in last - length + 1..=last { days.has(day_number) }
+
+    length += 1
+  }
+
   length
 }
