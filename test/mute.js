@@ -13,7 +13,7 @@ class Game {
   lastTimer = 0
   audio = new OfflineAudioContext(1, longestSeconds * sampleRate, sampleRate)
 
-  static async open() {
+  static async open(address = "/") {
     const game = new Game()
     const isHeld = game.audio.suspend(0)
     game.rendering = game.audio.startRendering()
@@ -21,7 +21,7 @@ class Game {
 
     const frame = document.createElement("iframe")
     frame.rig = page => game.rig(page)
-    frame.src = "/"
+    frame.src = address
     document.body.append(frame)
     while (!game.page || !game.find(".mute")) await settle()
     return game
@@ -81,10 +81,10 @@ class Game {
 
 const report = []
 
-async function test(title, play) {
+async function test(title, play, address) {
   localStorage.clear()
   try {
-    await play(await Game.open())
+    await play(await Game.open(address))
     report.push(`ok: ${title}`)
   } catch (error) {
     report.push(`failed: ${title}: ${error.message}`)
@@ -119,6 +119,10 @@ async function stumble(game) {
 // The waits in these let the earlier sounds die away.
 async function chase(game) {
   await begin(game)
+  await chaseNext(game)
+}
+
+async function chaseNext(game) {
   for (const letter of game.word()) {
     if (!game.find(".in-reach")) await game.type(letter)
   }
@@ -205,5 +209,25 @@ await test("muting in another tab silences this one", async game => {
   expect(peak(game.ms - 100, game.ms) > 0.05, "the lute")
   expect(peak(game.ms + 100) === 0, "silence from then on")
 })
+
+// This date's first order is for a hen at ×4. A catch's own notes are over in half a second.
+for (const multiplier of [3, 4]) {
+  await test(`a catch at ×${multiplier} rings the bell only if it fills an order`, async game => {
+    await game.click(".stall")
+    for (let depth = 1; depth < multiplier; depth++) {
+      await game.wait(3000)
+      await chaseNext(game)
+    }
+
+    await game.type(game.word())
+    const caughtAt = game.ms
+    await game.wait(800)
+    await game.click(".mute")
+
+    const peak = await game.finish()
+    expect(peak(caughtAt + 600, caughtAt + 800) > 0.05 === (multiplier === 4), "the bell at ×4 alone")
+    expect(peak(caughtAt + 800 + tickMs) === 0, "Mute to end it")
+  }, "/?market=2027-07-01")
+}
 
 await fetch("/report", { method: "POST", body: report.join("\n") })
