@@ -54,6 +54,9 @@ test "the word, the pile, the pennants, the offer and the multiplier stand out f
   for _ in 0..2 { _ = chase_next(tab) }
   _ = approach_chicken(tab)
 
+  // A hen who has only just been let out is still beyond the picture's edge.
+  wait(1s)
+
   // In this window, the stage's units are the page's pixels.
   tab.resize(1280, 720)
   wait(200ms)

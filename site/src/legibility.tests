@@ -101,10 +101,14 @@ fn shorten_frames(tab: BrowserTab) {
   wait(200ms)
 }
 
-pub fn expect_no_fault_in_any_window(tab: BrowserTab) {
+fn all_windows() -> List<(Int, Int)> { windows() + [(375, 553)] }
+
+pub fn expect_no_fault_in_any_window(tab: BrowserTab) { expect_no_fault_in(tab, all_windows()) }
+
+fn expect_no_fault_in(tab: BrowserTab, sizes: [(Int, Int)]) {
   shorten_frames(tab)
   var faults = List<Text>()
-  for (width, height) in windows() + [(375, 553)] {
+  for (width, height) in sizes {
     tab.resize(width, height)
     faults.append(find_faults(tab).map(fault => "{fault} at {width}×{height}"))
   }
@@ -129,8 +133,7 @@ test "a computer's words can be read in every window too" {
   expect_no_fault_in_any_window(tab)
 }
 
-test "a basket of over 1,000 eggs hides no word in any window" {
-  set_time_limit(10m)
+fn fill_basket() -> BrowserTab {
   tab = open_phone(320, 480)
   tab.tap("Face the Wizard")
   var owed = ""
@@ -143,7 +146,18 @@ test "a basket of over 1,000 eggs hides no word in any window" {
   wait(1s)
   go_five_deep(tab)
   expect text_of(tab, ".eggs").size == "1,000 eggs".size
-  expect_no_fault_in_any_window(tab)
+  tab
+}
+
+// As one test, these two would be more than the runner can record.
+test "a basket of over 1,000 eggs hides no word in any narrower window" {
+  set_time_limit(10m)
+  expect_no_fault_in(fill_basket(), all_windows().filter(((width, _)) => width < 600))
+}
+
+test "a basket of over 1,000 eggs hides no word in any wider window" {
+  set_time_limit(10m)
+  expect_no_fault_in(fill_basket(), all_windows().filter(((width, _)) => width >= 600))
 }
 
 test "the pile stays clear of the figures while a resumed word drops into place" {
@@ -165,7 +179,7 @@ test "the longest word fits on the banner in every window" {
   start_over_until(tab, "unconquerableness")
   wait(3s)
   expect_no_fault_in_any_window(tab)
-  for (width, height) in windows() + [(375, 553)] {
+  for (width, height) in all_windows() {
     tab.resize(width, height)
     tiles = read_words(tab).tiles
     expect tiles.map(tile => tile.text).join("") == "unconquerableness"
