@@ -56,6 +56,10 @@ The ticket left these open:
   the start of the try, without its pauses, since the hens run before the first letter as usual.
 - A linked date stays on the title until "Today's market" is pressed. A link to the local date is like
   no link, so the title moves on at midnight. The streak that's shown is always today's.
+- The orders are under the picture, or beside it on a phone on its side. They shrink to one line at the
+  first letter. A filled one turns gold and rings a bell, and its count stops at the goal.
+- A date's word, orders and hens come from the built-in lists, so changing a list changes the markets
+  of links that were already shared.
 
 ## What the brief left open
 
@@ -116,6 +120,17 @@ These hold for every game, of the code in site/src/rules. They say nothing of a 
 - **The day notes each chase, catch and reminder for the bard,** and each stumble that costs daylight,
   in order. Making a ballad of those notes is only tested.
 - **Adding a score never lowers a best,** or changes another quest's. Saving it is only tested.
+- **A market's heroic word has 11 to 17 letters, and doesn't recur within 30 dates.** Its orders ask
+  for ×4 to ×7, and for 5 to 9 words.
+- **A day has a rosette for an order exactly if it's a market, it was won, and the order was filled in
+  that day,** by a catch that was deep enough, by three catches of the villager's hens, or by enough
+  recalled words. Counting the recalled words is only tested.
+- **A try leaves a win to save exactly if it's a won market whose date is the one that it started on.**
+  The win has that try's rosettes and eggs. Reading the local date at the start is only tested.
+- **A date's result is the best of its wins,** by rosettes and then eggs, and more wins never worsen it.
+  **The streak is the run of dates with a rosette** that ends today, or yesterday if today has none.
+  Saving the wins, and never losing one, are only tested.
+- **A link names a date exactly if it's a real one from 2000 to 2099,** written as in 2027-01-09.
 
 These are about the page, and trust Stet's model of one, which is experimental.
 
@@ -132,6 +147,7 @@ These are about the page, and trust Stet's model of one, which is experimental.
   what's written through the `Lettering` port. package.stet keeps the canvas's pen to four files that
   aren't given the day, and keeps the game's state from all the drawings.
 - **A hen's banner writes its multiplier.**
+- **The ledger of wins is given only what a try leaves to save,** by the rule above.
 - **While the sound is muted, no more tones are queued.** This covers those that `ring` makes, which
   today is all of them, and package.stet keeps the browser's audio to its file. Cutting off the tones
   that were already queued is only tested.
@@ -143,6 +159,12 @@ No proof says where writing goes, or whether it can be seen.
 - Whole days, against a plain model of the letters owed, and against a diary of the keys, with which
   the basket, the utterance and every couplet have to agree. A steady simulated typist has to be able
   to earn three stars on each quest.
+- That a date is the same market for everyone: its foe, and the same hens for the same keys, in other
+  browsers and at other frame rates. A simulated typist at 250 ms a key, who never slips or forgets,
+  earns all three rosettes on every date of 2027. The diary checks the recalled words and the rosettes.
+- Market Day on the page: the orders' progress, the ribbons' pixels, the bell, midnight, practice,
+  links, Copy, two tabs that win together, and that the quests' records stay as they were.
+- That the one-breath line breaks only beside a bracket, and that the ballad's patterns don't repeat.
 - The stars, the advice, the hens' pace, and that each quest is harder than the last.
 - The writing on the canvas. The tests compare all that a frame writes with what it should, for new,
   suspended and resumed words, in the mist, and at the day's end. They read the sun, the tiles, the
@@ -152,6 +174,8 @@ No proof says where writing goes, or whether it can be seen.
   word, the pile, the pennants, the offer and the multiplier, which no figure or button may cover.
   They do so in the one typeface that the testing machine has.
 - That the same writing has a contrast of 3 to 1 or more, in the pixels of one frame two chases deep.
+- That the market's title, orders, pause and ballad fit those windows too, and that five chases deep
+  they cover no word or figure. The size of their type is judged by the height of its lines.
 - That no key of the game disturbs the ballad, whether the day was won or lost.
 - That Mute silences each of the game's sounds. test/mute.py records the built site's samples.
 - The rest of the page: keys, touch, pausing, late frames, saved records, the figures that it shows,
@@ -165,8 +189,10 @@ tried with one.
 ## The code
 
 site/src/rules has the game, with no vars or views. site/src/art draws it, game.stet holds the page's
-state, and the other files in site/src are the views and the sound.
+state, calendar.stet its date and ledger.stet the saved wins. The other files in site/src are the
+views and the sound.
 
 The page uses Stet's look, dialog and icons. It leaves out widgets/shortcuts, which is for named
 commands with a palette and a help sheet: here nearly every key is a letter of the game, and all of
-them go through one handler.
+them go through one handler. It leaves out widgets/toasts, for a filled order and for a bad link,
+since on a small phone a toast would lie over the keys or the menu.
