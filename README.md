@@ -147,6 +147,8 @@ These are about the page, and trust Stet's model of one, which is experimental.
   what's written through the `Lettering` port. package.stet keeps the canvas's pen to four files that
   aren't given the day, and keeps the game's state from all the drawings.
 - **A hen's banner writes its multiplier.**
+- **A market's time moves only in ticks of one size,** and is brought up to date before each letter,
+  chase and reminder. That this gives everyone the same hens is only tested.
 - **The ledger of wins is given only what a try leaves to save,** by the rule above.
 - **While the sound is muted, no more tones are queued.** This covers those that `ring` makes, which
   today is all of them, and package.stet keeps the browser's audio to its file. Cutting off the tones

@@ -9,6 +9,7 @@ import ./pause { Pause }
 import ./picture { Picture }
 import ./recital { Recital }
 import ./rules/day { Day }
+import ./rules/pace { Pace }
 import ./sound
 import ./title { QuestMenu, Title }
 
@@ -20,6 +21,9 @@ claim never uses Day.type_letter except [game.type_letter]
 
 // All sound goes by way of `tone`, which is proved to keep quiet when it's muted.
 claim never uses sound.ring except [sound.tone]
+
+// A market is given its time only in ticks.
+claim never uses Day.pass_time except [Pace.pass_time, game.pass_quest_time]
 
 // A win reaches the ledger by one way only, which leaves out practice.
 claim never uses ledger.keep except [game.keep_try]

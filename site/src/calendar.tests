@@ -1,5 +1,5 @@
-import test_tabs { BrowserTab, wait }
-import ./marketgoer { clock_at, open_title, type_steadily, winning_keys }
+import test_tabs { BrowserTab, css, wait }
+import ./marketgoer { clock_at, open_title }
 import ./player { active_word, chase_next, text_of, type_keys }
 
 with test_tabs
@@ -34,12 +34,23 @@ test "the market and its foe's own quest are chosen apart"
   }
 }
 
-// All that's in sight after each of the typist's first keys.
+// Chases whatever comes, with keys that fall between the frames. Returns all that was in sight.
 fn watch_play(tab: BrowserTab) -> List<Text> {
-  winning_keys("2027-01-09")[..24].chars.list().map(key => {
-    type_steadily(tab, "{key}")
-    text_of(tab, ".word, .chickens li")
-  })
+  var owed = active_word(tab), seen = List<Text>()
+  for _ in 0..40 {
+    wait(139ms)
+    if tab.count(css(".in-reach")) == 1 {
+      tab.press("space")
+      owed = active_word(tab) + owed
+    } else {
+      tab.press(owed[..1])
+      owed = owed[1..]
+    }
+
+    seen.push(text_of(tab, ".word, .chickens li"))
+  }
+
+  seen
 }
 
 test "the same play meets the same hens in any browser, at any frame rate, and on any try"

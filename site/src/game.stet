@@ -137,6 +137,7 @@ pub fn type_letter(letter: u8) {
   // With the claims of `press` and `Day.type_letter`, one keystroke never advances two words.
   claim Day.type_letter.calls.size <= 1
   claim before Day.type_letter(_, typed) { typed == letter }
+  claim before Day.type_letter(_, _) { keep_market_time returned _ }
 
   keep_market_time()
   if @screen != :playing { return }
@@ -151,6 +152,7 @@ pub fn type_letter(letter: u8) {
 pub fn chase() {
   // The letter that led to a chase isn't handed on to the hen's word.
   claim Day.type_letter never called
+  claim before Day.chase(_) { keep_market_time returned _ }
 
   keep_market_time()
   if @screen != :playing { return }
@@ -160,6 +162,8 @@ pub fn chase() {
 }
 
 pub fn ask_bard() {
+  claim before Day.ask_bard(_) { keep_market_time returned _ }
+
   keep_market_time()
   if @screen != :playing { return }
   if @today.ask_bard() { sound.play_lute(0) }
@@ -170,6 +174,12 @@ pub fn pass_time(elapsed_ms: Int) {
   ms = elapsed_ms.clamp(0, longest_frame_ms)
   @motion.advance(F64(ms) / 1000.0, @today)
   keep_market_time()
+  pass_quest_time(ms)
+}
+
+fn pass_quest_time(ms: Int) {
+  claim before Day.pass_time(day, _) { day.market is none }
+
   if @screen != :playing or @today.market is not none { return }
   @today.pass_time(ms)
   end_if_over()
