@@ -27,8 +27,9 @@ class Handler(http.server.SimpleHTTPRequestHandler):
         super().__init__(*args, directory=site)
 
     def do_GET(self):
-        if self.path in pages:
-            self.reply(*pages[self.path])
+        path = self.path.partition("?")[0]
+        if path in pages:
+            self.reply(*pages[path])
         else:
             super().do_GET()
 
