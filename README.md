@@ -26,6 +26,25 @@ A touch screen gets its own keys. A finished word pays an egg for each letter, t
 The eggs count only if the heroic word is finished before sunset. Each quest's best basket is kept
 in the browser, and earns up to three stars.
 
+On the title, only the choice that Enter would start is gold. Moving the pointer over a choice makes
+it that one, and a pointer that merely rests there doesn't. While the focus is elsewhere, as on Mute,
+Enter starts none of them, and none is gold.
+
+## The pause
+
+The pause shows the day so far in one breath, such as `mag(goos(sc—`, on every quest and market. The
+line has the words in the order that they were typed, with an opening bracket for each chase and a
+closing one for each catch, and ends in a dash. Wrong letters leave no mark. Its colors and its breaks
+are the ballad's. Before the day's first right letter, "So will the sun…" stands in its place.
+
+- Pausing and reading cost no daylight, and change no word, hen or result.
+- A long line opens at its end, and scrolls by touch or by the arrow keys. Its type is 11 pixels or
+  more, with room for two rows or more, and the three buttons and a market's orders stay in view.
+- "Carry on" has the focus. Tab goes through the buttons and then round to the line, and Esc carries
+  on from any of them.
+- The line has every letter that was typed, even in the Dragon's mist, and none that's still owed.
+- The orders are spaced out, here and at the ballad, as far as the window's height allows.
+
 ## Market Day
 
 The title's fourth choice is a daily quest. The player's local date settles the foe, the heroic word,
@@ -71,8 +90,8 @@ The ticket left these open:
   other keys do nothing. Enter, with the focus unmoved, plays the same quest again.
 - A resumed word shows the letters already typed, and blanks for the rest. In the Dragon's mist it
   shows only the last letter typed.
-- Memory gets two helps. The bard sells the word for five seconds. The running hens hint at it for
-  nothing: new ones match its next five letters, and those whose letter isn't coming bolt.
+- Besides the pause, memory gets two helps. The bard sells the word for five seconds. The running hens
+  hint at it for nothing: new ones match its next five letters, and those whose letter isn't coming bolt.
 - The sun waits for the first right letter. If the day is won early, it hurries down for the bard.
 - A frame that comes late takes at most a quarter of a second of daylight.
 - At most three hens run at once, and none is chased twice in a day.
