@@ -1,4 +1,4 @@
-import test_tabs { becomes_true, wait }
+import test_tabs { BrowserTab, becomes_true, css, wait }
 import ./player { active_word, approach_chicken, chase_next, start, text_of, type_keys }
 
 with test_tabs
@@ -80,4 +80,80 @@ test "an Escape that's held down pauses the day, and leaves it paused" {
   tab.key_up("escape")
   wait(5s)
   expect tab.is_visible("The hens will wait") and text_of(tab, ".daylight") == "60 s"
+}
+
+fn line_of(tab: BrowserTab) -> Text { text_of(tab, "dialog .utterance") }
+
+fn colors_of(tab: BrowserTab) -> List<Text> {
+  List.filled_by(
+    tab.count(css(".utterance span")),
+    at => tab.attribute(css(".utterance span:nth-child({at + 1})"), "style") else "none",
+  )
+}
+
+test "the pause shows the day so far as the ballad will, and a minute's reading costs nothing" {
+  set_time_limit(3m)
+  tab = start()
+  (heroic, outer) = (chase_next(tab), chase_next(tab))
+  inner = active_word(tab)
+  type_keys(tab, inner[..2])
+  wait(1s)
+  before = text_of(tab, ".chip, .word, .suspended li, .chickens li")
+  tab.press("escape")
+  opening = "{heroic.typed}({outer.typed}("
+  expect line_of(tab) == "{opening}{inner[..2]}—" and not tab.screen().contains("So will the sun")
+  colors = colors_of(tab)
+  expect Set.of(colors).size == 3
+  wait(1m)
+  tab.click("Carry on")
+  expect text_of(tab, ".chip, .word, .suspended li, .chickens li") == before
+
+  type_keys(tab, inner[2..])
+  tab.press("escape")
+  expect line_of(tab) == "{opening}{inner})—"
+  tab.click("Carry on")
+  type_keys(tab, "{outer.rest}z")
+  tab.hide()
+  tab.show()
+  expect line_of(tab) == "{opening}{inner}){outer.rest})—"
+  tab.click("Carry on")
+
+  type_keys(tab, heroic.rest)
+  wait(4s)
+  expect text_of(tab, ".utterance") == "{opening}{inner}){outer.rest}){heroic.rest}!"
+  expect colors_of(tab)[..3] == colors
+}
+
+test "there's no line before the day's first right letter, even after starting over" {
+  tab = start()
+  heroic = chase_next(tab)
+  tab.press("escape")
+  expect line_of(tab) == "{heroic.typed}(—"
+  tab.click("Start over")
+  type_keys(tab, "z")
+  tab.press("escape")
+  expect text_of(tab, "dialog p") == "So will the sun. The Troll is used to it."
+
+  tab.press("escape")
+  first = active_word(tab)[..1]
+  type_keys(tab, first)
+  tab.press("escape")
+  expect text_of(tab, "dialog p") == "{first}—"
+}
+
+test "the line goes on after a catch, even in the mist, and gives away no letter that's owed" {
+  set_time_limit(2m)
+  for quest in ["Face the Wizard", "Face the Dragon"] {
+    tab = start(quest)
+    heroic = chase_next(tab)
+    hen = active_word(tab)
+    type_keys(tab, hen)
+    tab.press("escape")
+    expect line_of(tab) == "{heroic.typed}({hen})—"
+    tab.click("Carry on")
+    type_keys(tab, "{heroic.rest[..2]}?")
+    tab.click("Pause")
+    expect line_of(tab) == "{heroic.typed}({hen}){heroic.rest[..2]}—"
+    tab.close()
+  }
 }

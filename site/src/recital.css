@@ -28,10 +28,7 @@ h1 { margin: 0 0 0.3em; font-size: 1.8em; font-weight: bold; line-height: 1.15; 
 .scroll { display: flex; flex-direction: column-reverse; padding: 1em 1.5em; overflow-y: auto; outline-offset: -3px; }
 .scroll > div { margin-bottom: auto; }
 
-.utterance { margin: 0 0 0.8em; font-size: 1.3em; font-weight: bold; line-height: 1.35; overflow-wrap: anywhere; }
-
-/* A phrase moves to the next line whole, and breaks only if it's wider than that. */
-.utterance span { display: inline-block; }
+.utterance { margin: 0 0 0.8em; font-size: 1.3em; }
 
 .verse { margin-block: 0 0.75em; padding-inline-start: 0.7em; font-style: italic; line-height: 1.4; border-inline-start: 4px solid; animation: rise 500ms ease-out; }
 .verse span { display: block; padding-inline-start: 1em; text-indent: -1em; }

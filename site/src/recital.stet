@@ -4,6 +4,7 @@ import icons { Icon }
 import ./art/hues { hue_at }
 import ./game
 import ./ledger
+import ./one_breath { OneBreath }
 import ./order_list { OrderList }
 import ./rules/ballad { Couplet, compose }
 import ./rules/day { multiplier }
@@ -11,7 +12,7 @@ import ./rules/market { Market }
 import ./rules/orders { rosettes }
 import ./rules/records { next_star, score, stars }
 import ./rules/sharing { heading }
-import ./rules/utterance { in_one_breath, utterance }
+import ./rules/utterance { in_one_breath }
 import ./rules/wins { best_on }
 import ./sound
 import ./rating { Rosettes, Stars }
@@ -51,11 +52,7 @@ pub view Recital() {
     <Verdict/>
     <div class="scroll" tabindex="0" role="log" aria-label="Verses">
       <div>
-        <p class="utterance">
-          for at, phrase in utterance(game.today) key at {
-            <span style.color={hue_at(phrase.depth).color}>{phrase.text}</span>
-          }
-        </p>
+        <OneBreath class="utterance" day={game.today}/>
         for at, couplet in @couplets[..@sung] key at { <Verse couplet={couplet}/> }
         if @sung < @couplets.size {
           <button class="link" on.click={@sung = @couplets.size}>"Show the whole ballad"</button>

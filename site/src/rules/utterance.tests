@@ -21,3 +21,25 @@ test "the phrases, between which a line may break, meet only at brackets" {
   expect utterance(day).map(phrase => phrase.text).join(" ")
     == "in (ne (er (rhub (but (toadstool) tercup) arb) rand) ctarine) defatigable!"
 }
+
+test "the day so far ends in a dash where the hero has got to, and has no wrong letters" {
+  var day = magnanimous_day()
+  play(edit day, "mag(", ["goose"])
+  expect in_one_breath(day) == "mag(—"
+  play(edit day, "goos(sc", ["scone"])
+  expect in_one_breath(day) == "mag(goos(sc—"
+  play(edit day, "one")
+  expect in_one_breath(day) == "mag(goos(scone)—"
+  play(edit day, "ezn")
+  expect in_one_breath(day) == "mag(goos(scone)e)n—"
+  play(edit day, "animous")
+  expect in_one_breath(day) == "mag(goos(scone)e)nanimous!"
+}
+
+test "the day so far carries on after a catch" {
+  var day = wizard_day()
+  play(edit day, "in(nectarine)", ["nectarine"])
+  expect in_one_breath(day) == "in(nectarine)—"
+  play(edit day, "de")
+  expect in_one_breath(day) == "in(nectarine)de—"
+}

@@ -102,6 +102,10 @@ fn play_out(edit day: Day, seed: Int, nerve: Int, slowness: Int) -> Diary {
     }
 
     expect day.eggs == diary.eggs and recalled_words(day) == diary.recalled
+
+    // This is what a pause would show.
+    expect day.has_begun == not diary.breath.is_empty()
+    if not day.is_won() { expect in_one_breath(day) == "{diary.breath}—" }
   }
 }
 
