@@ -1,5 +1,21 @@
+/* The line takes what room is left, so that the pause itself never has to scroll. */
+.pause:has(.so-far) { display: flex; flex-direction: column; gap: 12px; }
+.pause:has(.so-far) > * { margin-block: 0; }
+
+/* A reversed column starts out scrolled to its end. */
+.so-far { display: flex; flex-direction: column-reverse; box-sizing: content-box; min-height: 2.7em; padding: 0.2em 0.45em; overflow-y: auto; font-size: 18px; border: 2px solid #e9d9b4; border-radius: 10px; }
+.utterance { margin-block: auto; font-size: inherit; }
+
 .market { margin-block: 12px; font-size: 14px; }
 
 @media (width < 400px) or (height < 340px) {
+  .pause:has(.so-far) { gap: 8px; }
+  .so-far { font-size: 14px; }
   .market { margin-block: 8px; font-size: 12px; }
+}
+
+/* On a phone on its side, the heading and the margins make room for the line. */
+@media (height < 400px) {
+  .pause:has(.so-far) { gap: 7px; max-height: calc(100dvh - 12px); padding-block: 8px; }
+  .pause:has(.so-far) h2 { font-size: 18px; }
 }

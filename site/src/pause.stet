@@ -5,10 +5,12 @@ import ./order_list { OrderList }
 
 // A keydown never leaves a dialog, so `on.key` hands it to the page.
 pub view Pause(on.key: KeyEvent) {
-  <dialog.Dialog aria-label="Paused" on.close={game.resume()} on.keydown={on.key(event)}>
+  <dialog.Dialog class="pause" aria-label="Paused" on.close={game.resume()} on.keydown={on.key(event)}>
     <h2>"The hens will wait"</h2>
     if game.today.has_begun {
-      <OneBreath class="utterance" day={game.today}/>
+      <div id="so-far" class="so-far" tabindex="0" role="region" aria-label="The day so far">
+        <OneBreath class="utterance" day={game.today}/>
+      </div>
     } else {
       <p>"So will the sun. The {game.today.quest.foe} is used to it."</p>
     }
@@ -21,7 +23,14 @@ pub view Pause(on.key: KeyEvent) {
     <div class="row">
       <button class="primary" autofocus on.click={game.resume()}>"Carry on"</button>
       <button on.click={game.play_again()}>"Start over"</button>
-      <button on.click={game.go_home()}>"Quests"</button>
+      <button on.click={game.go_home()} on.keydown.tab={tab_to_line(event)}>"Quests"</button>
     </div>
   </dialog.Dialog>
+}
+
+// The line comes before the buttons, so Tab would otherwise reach it by way of the browser's bars.
+fn tab_to_line(event: KeyEvent) {
+  if not game.today.has_begun { return }
+  event.prevent_default()
+  Window.focus("so-far")
 }

@@ -232,7 +232,7 @@ test "an Enter that shows the whole ballad doesn't lose it, even if it's held or
 }
 
 // The pieces of the one-breath line that are cut in two, at this size or in any other window.
-fn find_broken_pieces(tab: BrowserTab) -> List<Text> {
+pub fn find_broken_pieces(tab: BrowserTab) -> List<Text> {
   var broken = List<Text>()
   pieces = tab.texts(css(".utterance span"))
   for (width, height) in [(1280, 720)] + windows() {
