@@ -3,7 +3,7 @@ import test_tabs { BrowserTab, css, wait }
 import ./art/lettering { Lettering }
 import ./layout { fits, windows }
 import ./legibility { expect_no_fault_in_any_window }
-import ./marketgoer { clock_at, open_title, store_win, type_steadily, winning_keys }
+import ./marketgoer { clock_at, open_title, store_win, type_steadily, win_nested, winning_keys }
 import ./player { open_phone, text_of }
 import ./reader { Unwritten }
 import ./rules/market { markets_between }
@@ -125,4 +125,29 @@ test "a market's verdict, its orders and the couplet that's being sung fit every
       expect (width, shows) == (width, true)
     }
   }
+}
+
+fn expect_air_round_the_orders(tab: BrowserTab, place: Str) {
+  orders = tab.bounding_boxes(css("{place} .orders li"))
+  words = tab.bounding_boxes(css("{place} .orders span"))
+  expect orders.size == 3
+  for at, order in orders {
+    expect order.height >= words[at].height + 8.0
+    if at > 0 {
+      expect order.y >= orders[at - 1].y + orders[at - 1].height + 4.0
+    }
+  }
+}
+
+test "at 1280×720 the orders have air, in the pause and at the ballad" {
+  set_time_limit(2m)
+  tab = open_title()
+  tab.set_reduced_motion(true)
+  tab.resize(1280, 720)
+  tab.click("Market Day")
+  tab.press("escape")
+  expect_air_round_the_orders(tab, "dialog")
+  tab.press("escape")
+  _ = win_nested(tab, 1)
+  expect_air_round_the_orders(tab, ".recital")
 }

@@ -3,11 +3,11 @@ import ./rules/day { Day }
 import ./rules/market { Orders }
 import ./rules/orders { Order }
 
-// Brief orders fit on one line, for when the words need the room.
-pub view OrderList(day: Day, is_brief: Bool = false) {
+// Brief orders fit on one line, for when the words need the room. Airy ones spread out if they can.
+pub view OrderList(day: Day, is_brief: Bool = false, is_airy: Bool = false) {
   orders = day.market?.orders() else return
 
-  <ul class="orders" class.brief={is_brief} aria-label="Orders">
+  <ul class="orders" class.brief={is_brief} class.airy={is_airy} aria-label="Orders">
     for order in Order.all {
       (done, goal) = (order.progress(orders, day), order.goal(orders))
       <li class.filled={done == goal}>

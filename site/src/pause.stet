@@ -17,7 +17,7 @@ pub view Pause(on.key: KeyEvent) {
     if game.today.market is not none {
       <div class="market">
         if game.is_practicing { <strong class="practice">"Practice"</strong> }
-        <OrderList day={game.today}/>
+        <OrderList day={game.today} is_airy={true}/>
       </div>
     }
     <div class="row">

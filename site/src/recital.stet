@@ -93,7 +93,7 @@ view Verdict() {
       if @today.deepest_catch() is some(depth) { <li>"Deepest catch ×{multiplier(depth)}"</li> }
     </ul>
     if @today.market is some(market) {
-      <div class="market"><OrderList day={@today}/></div>
+      <div class="market"><OrderList day={@today} is_airy={true}/></div>
       <p class="standing">"Market Day {market.date}. {market_standing(market)}"</p>
     } else {
       <p class="standing">{standing()}</p>
