@@ -38,7 +38,11 @@ li::marker { font-weight: bold; color: var(--crimson); }
 
 nav { display: grid; grid-template-columns: repeat(3, minmax(0, 21rem)); gap: 14px; justify-content: center; padding: 14px; }
 nav button { display: grid; gap: 2px; height: auto; padding: 10px 14px; justify-items: center; white-space: normal; outline-color: white; }
-nav button.chosen { background: var(--gold); }
+
+/* Gold says what Enter would start, and a pointer can rest on a choice without having chosen it. */
+nav button:hover { background: var(--parchment); }
+nav button.chosen:focus { background: var(--gold); }
+
 nav strong { font-size: 20px; }
 nav small { font-size: 14px; font-weight: normal; color: var(--ink); }
 .best { display: flex; gap: 0.5em; align-items: center; justify-content: center; }

@@ -37,17 +37,29 @@ table blurb(quest: Quest) -> Str {
   :dragon => "Mist hides what you’ve typed"
 }
 
+// A choice that's already shown may have lost the focus, and with it Enter.
+fn choose_quest(quest: Quest) {
+  game.preview(quest)
+  Window.focus("quest-{quest.name}")
+}
+
+fn choose_market() {
+  game.preview_market()
+  Window.focus("market")
+}
+
 pub view QuestMenu() {
   <nav aria-label="Quests">
     for quest in Quest.all {
       is_chosen = quest == game.today.quest and game.today.market is none
       <button
+        id="quest-{quest.name}"
         aria-label="Face the {quest.foe}"
         aria-describedby="about-{quest.name}"
         class.chosen={is_chosen}
         autofocus={is_chosen}
         on.focus={game.preview(quest)}
-        on.pointermove={game.preview(quest)}
+        on.pointermove={choose_quest(quest)}
         on.click={game.begin(quest)}
       >
         <strong>"Face the {quest.foe}"</strong>
@@ -70,8 +82,7 @@ view MarketChoice() {
 
   fn choose_today() {
     calendar.drop_link()
-    game.preview_market()
-    Window.focus("market")
+    choose_market()
   }
 
   <div class="market">
@@ -83,7 +94,7 @@ view MarketChoice() {
       class.chosen={@is_chosen}
       autofocus={@is_chosen}
       on.focus={game.preview_market()}
-      on.pointermove={game.preview_market()}
+      on.pointermove={choose_market()}
       on.click={game.begin_offered_market()}
     >
       <strong>

@@ -44,3 +44,15 @@ test "the quest that has the focus is the one that's shown" {
   tab.focus("Face the Dragon")
   expect text_of(tab, ".chosen strong") == "Face the Dragon"
 }
+
+test "moving the pointer over a choice gives it to Enter, even if it was shown already" {
+  for (choice, daylight) in [("Face the Troll", "60 s"), ("Face the Dragon", "90 s")] {
+    tab = open_tab("/")
+    tab.click("Mute")
+    tab.hover(choice)
+    expect text_of(tab, ".chosen:focus strong") == choice
+    tab.press("enter")
+    expect text_of(tab, ".daylight") == daylight
+    tab.close()
+  }
+}
