@@ -116,12 +116,17 @@ fn fresh_motion() -> Motion {
   Motion { is_calm, seconds: @motion.seconds }
 }
 
+// Like each function that a key or a frame calls, these leave a paused day just as it is.
 pub fn pause() {
+  claim if old @screen == :paused { identical(@today, old @today) }
+
   keep_market_time()
   if @screen == :playing { @screen = :paused }
 }
 
 pub fn resume() {
+  claim if old @screen == :paused { identical(@today, old @today) }
+
   keep_market_time()
   if @screen == :paused { @screen = :playing }
 }
@@ -138,6 +143,7 @@ pub fn type_letter(letter: u8) {
   claim Day.type_letter.calls.size <= 1
   claim before Day.type_letter(_, typed) { typed == letter }
   claim before Day.type_letter(_, _) { keep_market_time returned _ }
+  claim if old @screen == :paused { identical(@today, old @today) }
 
   keep_market_time()
   if @screen != :playing { return }
@@ -153,6 +159,7 @@ pub fn chase() {
   // The letter that led to a chase isn't handed on to the hen's word.
   claim Day.type_letter never called
   claim before Day.chase(_) { keep_market_time returned _ }
+  claim if old @screen == :paused { identical(@today, old @today) }
 
   keep_market_time()
   if @screen != :playing { return }
@@ -163,6 +170,7 @@ pub fn chase() {
 
 pub fn ask_bard() {
   claim before Day.ask_bard(_) { keep_market_time returned _ }
+  claim if old @screen == :paused { identical(@today, old @today) }
 
   keep_market_time()
   if @screen != :playing { return }
@@ -170,6 +178,8 @@ pub fn ask_bard() {
 }
 
 pub fn pass_time(elapsed_ms: Int) {
+  claim if old @screen == :paused { identical(@today, old @today) }
+
   if @screen == :paused { return }
   ms = elapsed_ms.clamp(0, longest_frame_ms)
   @motion.advance(F64(ms) / 1000.0, @today)

@@ -5,7 +5,12 @@ import ./order_list { OrderList }
 
 // A keydown never leaves a dialog, so `on.key` hands it to the page.
 pub view Pause(on.key: KeyEvent) {
-  <dialog.Dialog class="pause" aria-label="Paused" on.close={game.resume()} on.keydown={on.key(event)}>
+  <dialog.Dialog
+    class="pause"
+    aria-label="Paused"
+    on.close={game.resume()}
+    on.keydown={on.key(event)}
+  >
     <h2>"The hens will wait"</h2>
     if game.today.has_begun {
       <div id="so-far" class="so-far" tabindex="0" role="region" aria-label="The day so far">

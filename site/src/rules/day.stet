@@ -3,6 +3,7 @@ import random { Rng }
 import ./errands { Errand, Errands, Word }
 import ./market { Market }
 import ./quests { Quest }
+import ./said { said, taken_up_at }
 import ./tiles { active_tiles }
 import ./words { chicken_words }
 import ./yard { Chicken, Yard }
@@ -57,6 +58,12 @@ pub type Day {
   claim every chicken in @yard.chickens { not was_chased(chicken.word, @deeds) }
   // So no running hen shows the word of one that's waiting to be resumed.
   claim every depth in 1..@errands.stack.size { was_chased(@errands.stack[depth].word, @deeds) }
+  claim if not @errands.stack.is_empty() {
+    0 <= taken_up_at(@deeds) <= @errands.stack[@errands.stack.size - 1].typed
+  }
+  claim @has_begun or @just_typed is none
+  // Nothing has been said before the first right letter, and something has after it.
+  claim if not @errands.stack.is_empty() { @has_begun == not said(self).is_empty() }
   // Whatever is done to a day, even by a method that's added later:
   claim every method { @quest == old @quest and @heroic_word == old @heroic_word }
   claim every method { @market == old @market }
@@ -192,6 +199,14 @@ pub fn Day.type_letter(edit self, letter: u8) -> Outcome {
     :won => @errands.stack.is_empty() and @deeds == old @deeds
   }
 
+  // A right letter goes on the end of what's been said, and a catch closes a bracket.
+  claim match result {
+    :advanced => said(self) == said(old self) + [letter]
+    :caught(_) => said(self) == said(old self) + [letter, ')']
+    :stumbled => said(self) == said(old self)
+    :ignored | :won => true
+  }
+
   if @is_over() { return :ignored }
   depth = @errands.depth()
   word = @errands.stack[depth].word
@@ -263,6 +278,8 @@ pub fn Day.chase(edit self) -> Bool {
     @deeds == old @deeds + [:chased(@errands.stack[depth].word, @errands.stack[depth - 1], depth)]
   }
 
+  claim if result { said(self) == said(old self) + ['('] }
+
   if @is_over() { return false }
   letter = @just_typed else return false
   chicken = @yard.single_out(letter) else return false
@@ -296,6 +313,7 @@ pub fn Day.ask_bard(edit self) -> Bool {
   claim @is_over() == old @is_over()
   claim identical(@yard, old @yard) and @has_begun == old @has_begun
   claim identical(@errands, old @errands) and @eggs == old @eggs and @just_typed == old @just_typed
+  claim if result { said(self) == said(old self) }
 
   if not @can_ask_bard() { return false }
   @ms_left -= reminder_ms
@@ -318,6 +336,7 @@ pub fn Day.pass_time(edit self, ms: Int) {
 
   claim @just_typed == old @just_typed and @is_from_memory == old @is_from_memory
   claim @deeds == old @deeds
+  claim @is_won() or said(self) == said(old self)
   claim if old @is_over() {
     identical(self, old self)
   } else {
