@@ -1,5 +1,9 @@
 import test_tabs { BrowserTab, becomes_true, css, wait }
+import ./marketgoer { clock_at, open_title, type_steadily }
 import ./player { active_word, approach_chicken, chase_next, start, text_of, type_keys }
+import ./rules/market { market_on }
+import ./rules/typist { play_market }
+import ./rules/utterance { in_one_breath }
 
 with test_tabs
 
@@ -156,4 +160,24 @@ test "the line goes on after a catch, even in the mist, and gives away no letter
     expect line_of(tab) == "{heroic.typed}({hen}){heroic.rest[..2]}—"
     tab.close()
   }
+}
+
+test "a market that's paused again and again ends just as one that never was"
+    with Clock = clock_at("2027-01-10T12:00:00Z") {
+  set_time_limit(5m)
+  (unpaused, keys) = play_market(market_on("2027-01-10"), 4)
+  tab = open_title()
+  tab.click("Market Day")
+  for at in 0..keys.size {
+    type_steadily(tab, keys[at..at + 1])
+    if at % 10 != 0 or at == keys.size - 1 { continue }
+    tab.press("escape")
+    expect line_of(tab).replace(")", "").replace("(", " ") == "{keys[..at + 1]}—"
+    wait(2s)
+    tab.press("escape")
+  }
+
+  expect text_of(tab, ".chip") == "{unpaused.eggs} eggs | {unpaused.ms_left.ceil_div(1000)} s"
+  wait(4s)
+  expect text_of(tab, ".utterance") == in_one_breath(unpaused) and tab.count(css(".filled")) == 3
 }
