@@ -80,6 +80,7 @@ pub fn streak(wins: [Win], today: Date) -> Int {
   last = Int(today.day_number()) - (if days.has(today.day_number()) { 0 } else { 1 })
   var length = 0
   while days.has(last - length) {
+    // Every date that has been counted has a rosette.
     invariant length >= 0 and every day_number in last - length + 1..=last { days.has(day_number) }
 
     length += 1
