@@ -8,7 +8,7 @@ It's written in Stet, whose pages are experimental. It has been tried only in Ch
 
     stet run --watch    # serves it at http://127.0.0.1:8080
     stet test           # the page's tests need Chromium
-    stet test --scripts # also listens to the built site, which needs Python 3
+    stet test --scripts # also listens to the built site and reads its colors, which needs Python 3
     stet prove
     stet release        # writes the site to site/dist
 
@@ -90,8 +90,9 @@ The ticket left these open:
   other keys do nothing. Enter, with the focus unmoved, plays the same quest again.
 - A resumed word shows the letters already typed, and blanks for the rest. In the Dragon's mist it
   shows only the last letter typed.
-- Besides the pause, memory gets two helps. The bard sells the word for five seconds. The running hens
-  hint at it for nothing: new ones match its next five letters, and those whose letter isn't coming bolt.
+- Besides the pause, memory gets two helps. The bard sells the word for five seconds. The running
+  hens hint at it for nothing: new ones match its next five letters, and those whose letter isn't
+  coming bolt.
 - The sun waits for the first right letter. If the day is won early, it hurries down for the bard.
 - A frame that comes late takes at most a quarter of a second of daylight.
 - At most three hens run at once, and none is chased twice in a day.
@@ -138,6 +139,10 @@ These hold for every game, of the code in site/src/rules. They say nothing of a 
   seconds, and asking him never ends the day.
 - **The day notes each chase, catch and reminder for the bard,** and each stumble that costs daylight,
   in order. Making a ballad of those notes is only tested.
+- **The pause's line has the letters in the order that they were typed,** and then a dash. It starts
+  empty, and stays so until the day has begun. A right letter goes on its end, a chase adds an opening
+  bracket, and a catch a closing one. A wrong letter, the bard and time add nothing, so it never has a
+  letter that's still owed. Its colors, its breaks and that the pause draws it are only tested.
 - **Adding a score never lowers a best,** or changes another quest's. Saving it is only tested.
 - **A market's heroic word has 11 to 17 letters, and doesn't recur within 30 dates.** Its orders ask
   for ×4 to ×7, and for 5 to 9 words.
@@ -168,6 +173,8 @@ These are about the page, and trust Stet's model of one, which is experimental.
 - **A hen's banner writes its multiplier.**
 - **A market's time moves only in ticks of one size,** and is brought up to date before each letter,
   chase and reminder. That this gives everyone the same hens is only tested.
+- **While the game is paused, no letter, chase, reminder or frame changes the day,** and nor does
+  carrying on. That the pause's time isn't charged afterward is only tested.
 - **The ledger of wins is given only what a try leaves to save,** by the rule above.
 - **While the sound is muted, no more tones are queued.** This covers those that `ring` makes, which
   today is all of them, and package.stet keeps the browser's audio to its file. Cutting off the tones
@@ -197,6 +204,10 @@ No proof says where writing goes, or whether it can be seen.
 - That the same writing has a contrast of 3 to 1 or more, in the pixels of one frame two chases deep.
 - That the market's title, orders, pause and ballad fit those windows too, and that five chases deep
   they cover no word or figure. The size of their type is judged by the height of its lines.
+- The pause's line on the page: its text and colors, and that a market with many pauses ends like one
+  with none. A line of 45 chases fits those windows, opens at its end, and scrolls by touch and by keys.
+- That the orders have air at 1280×720, and that only the choice that Enter would start is gold.
+  test/gold.py reads the title's colors in the built site.
 - That no key of the game disturbs the ballad, whether the day was won or lost.
 - That Mute silences each of the game's sounds. test/mute.py records the built site's samples.
 - The rest of the page: keys, touch, pausing, late frames, saved records, the figures that it shows,
