@@ -112,24 +112,24 @@ The ticket left these open:
 
 ## What's proved
 
-These hold for every game, of the code in site/src/rules. They say nothing of a call that panics.
+These hold for every game, of the rules in site/src/rules. They say nothing of a call that panics.
+That the page gives the rules the right keys, time and date, and shows and saves their answers, is only
+tested, except as the second list says.
 
-- **Suspended words resume at the exact letter where they stopped, latest first.** A chase puts one
-  word on top of the stack, and finishing takes that one off. Nothing changes a word underneath, and
-  that binds any method that's added to `Day`.
+- **Suspended words resume at the exact letter where they stopped, latest first.** Nothing changes a
+  word while it's suspended.
 - **One keystroke never advances two words.** A right letter advances the active word by one letter,
   and any other advances nothing.
 - **A hen can be chased exactly when her first letter is the right letter just typed,** while the day
   lasts. One letter starts at most one chase, and no two running hens share a first letter.
-- **Every hen comes from the built-in list, and matches a letter still ahead in the active word** when
-  she appears. That letter isn't just the word's last. The yard lets one out when it's asked to, if
-  it has room and a word that fits, and keeps her for her time while it's told that her letter is
-  coming. When it's asked, and what it's told, are only tested.
+- **Every hen comes from the built-in list, and matches a letter still ahead in the active word,** other
+  than its last, when she appears. That hens keep coming, and stay long enough to be chased, is only
+  tested.
 - **At most three hens run at once, and none is chased twice in a day.** So no running hen carries a
   suspended hen's word. That none carries a heroic word is tested, on the whole list.
 - **A suspended or resumed word's tiles show the letters typed, and no others.** Against the Dragon
-  they show only the last of those. Asking the bard shows all of the active word, and no method of
-  `Day` can show it for less than his five seconds.
+  they show only the last of those, though the pause's line has them all. Only the bard brings the rest
+  of a resumed word back, for his five seconds.
 - **On a word that's in view, a letter has an egg exactly if typing it brings a hen in reach.** The
   letters further on are marked by the same rule, for the hens that are running now.
 - **A finished word pays its length times its multiplier,** and nothing else changes the eggs. The
@@ -139,46 +139,45 @@ These hold for every game, of the code in site/src/rules. They say nothing of a 
   seconds, and asking him never ends the day.
 - **The day notes each chase, catch and reminder for the bard,** and each stumble that costs daylight,
   in order. Making a ballad of those notes is only tested.
-- **The pause's line has the letters in the order that they were typed,** and then a dash. It starts
-  empty, and stays so until the day has begun. A right letter goes on its end, a chase adds an opening
-  bracket, and a catch a closing one. A wrong letter, the bard and time add nothing, so it never has a
-  letter that's still owed. Its colors, its breaks and that the pause draws it are only tested.
-- **Adding a score never lowers a best,** or changes another quest's. Saving it is only tested.
+- **The pause's line has the letters in the order that they were typed,** with an opening bracket for
+  each chase, a closing one for each catch, and a dash at its end. It has nothing else, so no wrong
+  letter and none that's still owed. Its colors and its breaks are only tested.
+- **Adding a score never lowers a best,** or changes another quest's.
 - **A market's heroic word has 11 to 17 letters, and doesn't recur within 30 dates.** Its orders ask
   for ×4 to ×7, and for 5 to 9 words.
 - **A day has a rosette for an order exactly if it's a market, it was won, and the order was filled in
   that day,** by a catch that was deep enough, by three catches of the villager's hens, or by enough
-  recalled words. Counting the recalled words is only tested.
-- **A try leaves a win to save exactly if it's a won market whose date is the one that it started on.**
-  The win has that try's rosettes and eggs. Reading the local date at the start is only tested.
+  recalled words. Counting the recalled words, and that the right hens wear the ribbon, are only tested.
+- **A try counts exactly if it's a won market whose date is the one that it started on.** It counts with
+  its own rosettes and eggs.
 - **A date's result is the best of its wins,** by rosettes and then eggs, and more wins never worsen it.
-  **The streak is the run of dates with a rosette** that ends today, or yesterday if today has none.
-  Saving the wins, and never losing one, are only tested.
+  That a win is never lost, even with two tabs, is only tested.
+- **The streak is the run of dates with a rosette** that ends today, or yesterday if today has none.
 - **A link names a date exactly if it's a real one from 2000 to 2099,** written as in 2027-01-09.
 
 These are about the page, and trust Stet's model of one, which is experimental.
 
-- **A key press gives the day at most one letter,** and so does the function that the touch keys call,
-  which is the only way for a letter to get there. That a touch makes just one call is only tested.
+- **A key press gives the day at most one letter.** That a held key or a touch counts as just one press
+  is only tested.
 - **No key gives the day a letter other than its own,** on a keyboard, small or capital, or by touch.
   The touch keys' rows hold each letter from a to z exactly once. That the keys are all drawn and
   labeled, and that each one's letter does reach the day, are only tested.
-- **The banner can't give away a hidden letter.** It's drawn from a `Sight`, which stays the same
-  whatever the hidden letters are, in the mist too, given the same running hens and the same owner of
-  the active hen. Those two are hints that the game does give, like a word's length.
+- **The banner can't give away a hidden letter.** It's drawn from facts that stay the same whatever the
+  hidden letters are, in the mist too. They do include three hints: a word's length, whose hen it is,
+  and which hen is in reach.
 - **Nothing else on the canvas is given a hidden word to write.** While the day lasts, the other
   writing is the running hens' pennants, a fixed taunt, a payout and the cost of a stumble. This covers
-  what's written through the `Lettering` port. package.stet keeps the canvas's pen to four files that
-  aren't given the day, and keeps the game's state from all the drawings.
+  what's written by way of site/src/art/lettering.stet, which today is all of it.
 - **A hen's banner writes its multiplier.**
-- **A market's time moves only in ticks of one size,** and is brought up to date before each letter,
-  chase and reminder. That this gives everyone the same hens is only tested.
+- **A market's time moves only in steps of one size.** That it keeps up with the clock, and gives
+  everyone the same hens, is only tested.
 - **While the game is paused, no letter, chase, reminder or frame changes the day,** and nor does
-  carrying on. That the pause's time isn't charged afterward is only tested.
-- **The ledger of wins is given only what a try leaves to save,** by the rule above.
-- **While the sound is muted, no more tones are queued.** This covers those that `ring` makes, which
-  today is all of them, and package.stet keeps the browser's audio to its file. Cutting off the tones
-  that were already queued is only tested.
+  carrying on. That it pauses when it should, stays paused until you carry on, and doesn't charge the
+  pause's time afterward, is only tested.
+- **Only a try that counts is saved as a market's win.** Remembering the date on which it started is only
+  tested, and that's what keeps practice from being saved.
+- **While the sound is muted, no new sound is started.** This covers the game's one way of making a
+  tone. Cutting off the sounds that were already playing or queued is only tested.
 
 No proof says where writing goes, or whether it can be seen.
 
