@@ -53,3 +53,60 @@ Three small bugs, all seen in the built site in Chromium. None touches SPEC.md's
   is held up by the browser's warning.
 
 Not tried: another browser, a real phone, a screen reader, and the sound.
+
+## 2027-01-09, a second look, at 9a4aee2
+
+Two more bugs, both seen in the built site in Chromium. In each, one thing covers another, and no rule
+of play or saved record is touched. The code hasn't changed since the review above, whose bugs stand.
+
+### Bugs, worst first
+
+1. **In a wide, short window, the ballad's one-breath line hides the couplet that's being sung.**
+   - Input: at 1920×650, win `?market=2027-01-10` with 12 chases, so that the line has three rows, and
+     watch the ballad.
+   - Right: each couplet can be read as it's sung, as it can at 1920×600 and 1280×720. The recital is
+     SPEC.md's ending, and README.md gives no limit but the smallest windows.
+   - Seen: the couplet comes in under the line, and only the tails of its last letters show. After "Show
+     the whole ballad", about a fifth of the last couplet shows. A longer day is worse. After 29 chases,
+     at 250 ms a key, this much of the couplet's height was in view:
+
+     | Width | 600 high | 601 | 620 | 650 | 700 | 720 | 740 |
+     |-|-|-|-|-|-|-|-|
+     | 1536 | all | 25% | 53% | 97% | all | all | all |
+     | 1600 | all | none | 12% | 55% | all | all | all |
+     | 1920 or 2560 | all | none | none | none | 35% | 67% | all |
+
+     Widths of 1280 and 1366 were right. A quest has it less: 67% at 1920×601, after 18 chases.
+2. **The notice of a failed save lies over the touch keys.**
+   - Input: on a 320×480 touch screen whose storage is full or refused, tap Mute during a day. Or, with
+     it full, win against the Troll and tap "Play again". I made `localStorage` throw to get these.
+   - Right: every letter can be tapped. README.md leaves out toasts because one "would lie over the keys".
+   - Seen: "Your changes couldn't be saved on this device" covers the 16 letters of the two lower rows, and
+     most of Space. At 360×640 it covers the bottom row and Space. The day isn't paused, and the notice
+     was still there after 15 seconds. Its "Dismiss" does clear it.
+
+### For the owner to decide
+
+- **A click or a tap anywhere outside the pause's card carries on.** README.md names only "Carry on" and
+  Esc. So someone who comes back by clicking the window's picture starts the sun, and loses the line
+  before reading it. A click on Mute, which shows through the blur, also carries on, and doesn't mute.
+- **With forced colors, as in Windows' high contrast, the title's name runs together in thick strokes.**
+  The gold and the lines' colors go too. The focus ring still shows the choice, and the game can be played.
+
+### Tried, and found right
+
+- The date under 11 time zone settings, unknown ones included, in 9 locales, among them Thai and Persian
+  with their own calendars, and after a change of zone while the title was open.
+- Leaving the page and coming Back. A day comes back paused, and a title that the browser had kept shows
+  the wins, the best and the muting that were saved meanwhile.
+- A Dragon's market by overlapping thumbs, 36 chases and up to ×13, with the phone turned nine times.
+  None of its 367 taps was lost or doubled. A long press counts once, and on the narrowest phone a
+  pennant is whole within about a third of a second.
+- The focus after Mute, the bard's button and the pause, a held Enter on "Carry on" and on "Quests", a
+  double click on Pause and on "Quests", and asking the bard twice.
+- A lost day's ballad against its keys, and reading back while new verses come, which keeps the place.
+- The sound's samples, which peak at 0.4 of full scale over a fast day, and Mute when it can't be saved.
+- Dark mode, and a browser's default type of 24 pixels in three windows.
+- The tests' typist can earn all three rosettes on every date from 2028 to 2037, given four ways to play.
+
+Not tried: another browser, a real phone, a screen reader, and listening to the sound.
