@@ -162,6 +162,51 @@ test "the line goes on after a catch, even in the mist, and gives away no letter
   }
 }
 
+fn line_in_a_pause(tab: BrowserTab) -> Text {
+  tab.press("escape")
+  line = line_of(tab)
+  tab.click("Carry on")
+  line
+}
+
+test "the pause keeps the Dragon's mist, on a try or in practice, and the ballad lifts it"
+    with Clock = clock_at("2027-01-09T12:00:00Z") {
+  set_time_limit(3m)
+
+  // It's already the 10th on the far side of the date line.
+  for (zone, practice) in [("UTC", ""), ("Pacific/Kiritimati", "Practice")] {
+    tab = open_title(address: "/?market=2027-01-09", browser: zone, zone: zone)
+    tab.click("Market Day")
+    wait(1s)
+    type_steadily(tab, "un nu und ")
+    expect text_of(tab, ".practice") == practice
+    expect line_in_a_pause(tab) == "•n(•u(••d(—"
+    type_keys(tab, "doo")
+    expect line_in_a_pause(tab) == "•n(•u(••d(doo—"
+    type_keys(tab, "rknob")
+    tab.hide()
+    tab.show()
+    expect line_of(tab) == "•n(•u(••d(doorknob)—"
+    tab.click("Carry on")
+
+    for (keys, line) in [
+      ("e", "•n(•u(•••(doorknob)e—"),
+      ("?", "•n(•u(und(doorknob)e—"),
+      ("rwear", "•n(•u(und(doorknob)erwear)—"),
+    ] {
+      type_keys(tab, keys)
+      expect line_in_a_pause(tab) == line
+    }
+
+    type_keys(tab, "tcrackerdefeatable")
+    wait(4s)
+    whole = "un(nu(und(doorknob)erwear)tcracker)defeatable!"
+    tab.click("Copy")
+    expect text_of(tab, ".utterance") == whole and (tab.copied() else "").lines().has(whole)
+    tab.close()
+  }
+}
+
 test "a market that's paused again and again ends just as one that never was"
     with Clock = clock_at("2027-01-10T12:00:00Z") {
   set_time_limit(5m)
