@@ -3,7 +3,7 @@ import random { Rng }
 import ./errands { Errand, Errands, Word }
 import ./market { Market }
 import ./quests { Quest }
-import ./said { said, taken_up_at }
+import ./said { Mark, said, taken_up_at }
 import ./tiles { active_tiles }
 import ./words { chicken_words }
 import ./yard { Chicken, Yard }
@@ -58,6 +58,12 @@ pub type Day {
   claim every chicken in @yard.chickens { not was_chased(chicken.word, @deeds) }
   // So no running hen shows the word of one that's waiting to be resumed.
   claim every depth in 1..@errands.stack.size { was_chased(@errands.stack[depth].word, @deeds) }
+  // A hen that has been caught never comes back among the unfinished words.
+  claim every deed in @deeds {
+    if deed is :caught(word, _, depth) {
+      was_chased(word, @deeds) and @errands.stack.get(depth)?.word != word
+    }
+  }
   claim if not @errands.stack.is_empty() {
     0 <= taken_up_at(@deeds) <= @errands.stack[@errands.stack.size - 1].typed
   }
@@ -201,8 +207,10 @@ pub fn Day.type_letter(edit self, letter: u8) -> Outcome {
 
   // A right letter goes on the end of what's been said, and a catch closes a bracket.
   claim match result {
-    :advanced => said(self) == said(old self) + [letter]
-    :caught(_) => said(self) == said(old self) + [letter, ')']
+    :advanced =>
+      said(self) == said(old self) + [Mark.letter(letter, before.word, top, before.typed)]
+    :caught(_) => said(self)
+      == said(old self) + [Mark.letter(letter, before.word, top, before.typed), Mark.closing]
     :stumbled => said(self) == said(old self)
     :ignored | :won => true
   }
@@ -278,7 +286,7 @@ pub fn Day.chase(edit self) -> Bool {
     @deeds == old @deeds + [:chased(@errands.stack[depth].word, @errands.stack[depth - 1], depth)]
   }
 
-  claim if result { said(self) == said(old self) + ['('] }
+  claim if result { said(self) == said(old self) + [Mark.opening] }
 
   if @is_over() { return false }
   letter = @just_typed else return false

@@ -1,6 +1,10 @@
 // What the hero has said so far, for the proofs. Each method of `Day` claims how this grows, and
 // `utterance` claims to write it out.
 import ./day { Day, Deed }
+import ./errands { Word }
+
+// A letter, with its word, that word's depth and its place in the word, or else a bracket.
+pub spec type Mark = letter(letter: u8, word: Word, depth: Int, at: Int) | opening | closing
 
 // The letter at which the active word was last started or resumed.
 pub spec fn taken_up_at(deeds: [Deed]) -> Int {
@@ -12,24 +16,30 @@ pub spec fn taken_up_at(deeds: [Deed]) -> Int {
   }
 }
 
-spec fn letters(word: [u8], from: Int, to: Int) -> [u8] {
-  if 0 <= from <= to <= word.size { word[from..to] } else { [] }
+pub spec fn letters(word: Word, depth: Int, from: Int, to: Int) -> [Mark] {
+  decreases to
+
+  if not 0 <= from < to <= word.size { return [] }
+  letters(word, depth, from, to - 1) + [Mark.letter(word[to - 1], word, depth, to - 1)]
 }
 
-pub spec fn to_last_bracket(deeds: [Deed]) -> [u8] {
+pub spec fn to_last_bracket(deeds: [Deed]) -> [Mark] {
   latest = deeds.last() else return []
   earlier = deeds[..deeds.size - 1]
   from = taken_up_at(earlier)
   match latest {
-    :chased(_, suspended, _) =>
-      to_last_bracket(earlier) + letters(suspended.word, from, suspended.typed) + ['(']
-    :caught(word, _, _) => to_last_bracket(earlier) + letters(word, from, word.size) + [')']
+    :chased(_, suspended, depth) => to_last_bracket(earlier)
+      + letters(suspended.word, depth - 1, from, suspended.typed)
+      + [Mark.opening]
+    :caught(word, _, depth) =>
+      to_last_bracket(earlier) + letters(word, depth, from, word.size) + [Mark.closing]
     :stumbled | :forgot(_) => to_last_bracket(earlier)
   }
 }
 
 // This is for a day that isn't yet won.
-pub spec fn said(day: Day) -> [u8] {
+pub spec fn said(day: Day) -> [Mark] {
   active = day.errands.stack.last() else return []
-  to_last_bracket(day.deeds) + letters(active.word, taken_up_at(day.deeds), active.typed)
+  depth = day.errands.stack.size - 1
+  to_last_bracket(day.deeds) + letters(active.word, depth, taken_up_at(day.deeds), active.typed)
 }

@@ -1,20 +1,66 @@
 // All that the hero said in a day, in one breath, such as "mag(goos(scone)e)nanimous!".
 import ./day { Day }
-import ./said { said, taken_up_at, to_last_bracket }
+import ./errands { Word }
+import ./said { Mark, letters, said, taken_up_at, to_last_bracket }
+import ./tiles { active_tiles, suspended_tiles }
 
 // Two phrases always meet at a bracket, so a line may break between them.
 pub data Phrase { text: Text, depth: Int }
 
 spec fn written(phrases: [Phrase]) -> [u8] { phrases.flat_map(phrase => phrase.text.bytes) }
 
+// While the Dragon's day lasts, a suspended or resumed word keeps only its last typed letter.
+spec fn is_in_mist(day: Day, word: Word, depth: Int, at: Int) -> Bool {
+  errand = day.errands.stack.get(depth) else return false
+  is_suspended = depth < day.errands.stack.size - 1
+  day.quest == :dragon
+    and day.ms_left > 0
+    and errand.word == word
+    and (is_suspended or day.is_from_memory)
+    and at < errand.typed - 1
+}
+
+spec fn shown(day: Day, marks: [Mark]) -> [u8] {
+  marks.flat_map(mark => match mark {
+    :letter(letter, word, depth, at) => if is_in_mist(day, word, depth, at) {
+      "•".bytes
+    } else {
+      [letter]
+    }
+    :opening => "(".bytes
+    :closing => ")".bytes
+  })
+}
+
+// The line hides just what the picture does: nothing of a hen who's been caught, and of the other
+// words' typed letters, exactly those that their tiles leave out.
+pub proof fn hides_what_the_picture_does(day: Day, at: Int) {
+  require not day.is_over() and at >= 0
+  claim every deed in day.deeds {
+    if deed is :caught(word, _, depth) { not is_in_mist(day, word, depth, at) }
+  }
+
+  claim every depth, errand in day.errands.stack {
+    tiles = if depth == day.errands.depth() {
+      active_tiles(day)
+    } else {
+      suspended_tiles(day)[depth]
+    }
+
+    if at < errand.typed {
+      is_in_mist(day, errand.word, depth, at) == (tiles[at].letter is none)
+    }
+  }
+}
+
 pub fn utterance(day: Day) -> List<Phrase> {
-  claim if not day.is_won() { written(result) == said(day) + "—".bytes }
+  claim if not day.is_won() { written(result) == shown(day, said(day)) + "—".bytes }
 
   // `from` is where the active word was last started or resumed. A bracket opens one that's new.
   var phrases = List<Phrase>(), from = 0, bracket = ""
   for at, deed in day.deeds {
     invariant from == taken_up_at(day.deeds[..at])
-    invariant written(phrases) + bracket.bytes == to_last_bracket(day.deeds[..at])
+    invariant written(phrases) + bracket.bytes == shown(day, to_last_bracket(day.deeds[..at]))
 
     match deed {
       :chased(_, suspended, depth) => {

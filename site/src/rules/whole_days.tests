@@ -15,8 +15,17 @@ import ./villagers { owner_of }
 // What one couplet has to mention, and how deep it is.
 data Entry { depth: Int, mentions: List<Text>, is_catch: Bool = false }
 
-// `slips` counts the stumbles and reminders in this word since it first resumed.
-data Begun { word: Word, said: Text = "", has_resumed: Bool = false, slips: Int = 0 }
+data Begun {
+  word: Word,
+  said: Text = "",
+  // Where its letters are in the day's breath.
+  places: List<Int> = [],
+  // Whether it has been chased or paid for since it was last suspended.
+  is_in_view: Bool = true,
+  has_resumed: Bool = false,
+  // The stumbles and reminders in this word since it first resumed.
+  slips: Int = 0,
+}
 
 data Diary {
   begun: List<Begun>,
@@ -39,6 +48,7 @@ fn name(word: Word) -> Text { word[..1].upper_ascii() + word[1..] }
 fn Diary.note_chase(edit self, word: Word) {
   mentions: List<Text> = ["“{@top().said}—”", name(word), "the {owner_of(word).name}"]
   @entries.push(Entry { depth: @begun.size, mentions })
+  @begun[@begun.size - 1].is_in_view = false
   @begun.push(Begun { word })
   @chased.push(word)
   @breath += "("
@@ -49,6 +59,7 @@ fn Diary.note_slip(edit self) {
 }
 
 fn Diary.note_letter(edit self, letter: u8) {
+  @begun[@begun.size - 1].places.push(@breath.size)
   @breath.push(letter)
   @begun[@begun.size - 1].said.push(letter)
   word = copy @top().word
@@ -73,6 +84,16 @@ fn Diary.note_letter(edit self, letter: u8) {
   @entries.push(Entry { depth: @begun.size - 1, mentions, is_catch: true })
 }
 
+// The mist leaves a suspended or resumed word only its last letter.
+fn Diary.breath_in_mist(self) -> Text {
+  var marks = List.filled_by(@breath.size, at => Text(@breath[at..at + 1]))
+  for begun in @begun.filter(begun => not begun.is_in_view) {
+    for place in begun.places[..begun.places.size - 1] { marks[place] = "•" }
+  }
+
+  marks.join("")
+}
+
 // The player chases no deeper than `nerve`, and lets up to `slowness` ms go by before each key.
 fn play_out(edit day: Day, seed: Int, nerve: Int, slowness: Int) -> Diary {
   var diary = Diary { begun: [Begun { word: day.heroic_word }] }, rng = random.new(seed)
@@ -86,6 +107,7 @@ fn play_out(edit day: Day, seed: Int, nerve: Int, slowness: Int) -> Diary {
       diary.note_slip()
     } else if roll == 1 and day.ask_bard() {
       diary.note_slip()
+      diary.begun[diary.begun.size - 1].is_in_view = true
       diary.entries.push(Entry {
         depth: diary.begun.size - 1,
         mentions: ["“It’s {diary.top().word},”"],
@@ -105,7 +127,9 @@ fn play_out(edit day: Day, seed: Int, nerve: Int, slowness: Int) -> Diary {
 
     // This is what a pause would show.
     expect day.has_begun == not diary.breath.is_empty()
-    if not day.is_won() { expect in_one_breath(day) == "{diary.breath}—" }
+    if day.is_over() { continue }
+    line = if day.quest == :dragon { diary.breath_in_mist() } else { copy diary.breath }
+    expect in_one_breath(day) == "{line}—"
   }
 }
 
