@@ -42,7 +42,11 @@ are the ballad's. Before the day's first right letter, "So will the sun…" stan
   more, with room for two rows or more, and the three buttons and a market's orders stay in view.
 - "Carry on" has the focus. Tab goes through the buttons and then round to the line, and Esc carries
   on from any of them.
-- The line has every letter that was typed, even in the Dragon's mist, and none that's still owed.
+- The line never has a letter that's still owed. Against the Dragon it has a dot for each typed letter
+  that the mist hides, for screen readers too, as in `•n(•u(••d(doorknob)—`. So a suspended or resumed
+  word keeps only its last typed letter, however many pieces it's in. Finished words are whole, and a
+  word that has just been chased, or bought from the bard, is as typed until it's suspended. The ballad
+  and Copy have every letter.
 - The orders are spaced out, here and at the ballad, as far as the window's height allows.
 
 ## Market Day
@@ -128,8 +132,8 @@ tested, except as the second list says.
 - **At most three hens run at once, and none is chased twice in a day.** So no running hen carries a
   suspended hen's word. That none carries a heroic word is tested, on the whole list.
 - **A suspended or resumed word's tiles show the letters typed, and no others.** Against the Dragon
-  they show only the last of those, though the pause's line has them all. Only the bard brings the rest
-  of a resumed word back, for his five seconds.
+  they show only the last of those. Only the bard brings the rest of a resumed word back, for his five
+  seconds.
 - **On a word that's in view, a letter has an egg exactly if typing it brings a hen in reach.** The
   letters further on are marked by the same rule, for the hens that are running now.
 - **A finished word pays its length times its multiplier,** and nothing else changes the eggs. The
@@ -139,9 +143,11 @@ tested, except as the second list says.
   seconds, and asking him never ends the day.
 - **The day notes each chase, catch and reminder for the bard,** and each stumble that costs daylight,
   in order. Making a ballad of those notes is only tested.
-- **The pause's line has the letters in the order that they were typed,** with an opening bracket for
-  each chase, a closing one for each catch, and a dash at its end. It has nothing else, so no wrong
-  letter and none that's still owed. Its colors and its breaks are only tested.
+- **The pause's line has a letter or a dot for each right letter, in the order that they were typed,**
+  with an opening bracket for each chase, a closing one for each catch, and a dash at its end. It has
+  nothing else, so no wrong letter and none that's still owed. Its colors and its breaks are only tested.
+- **The line has a dot exactly where the mist hides a typed letter on its word's tiles,** and none in a
+  finished word. A lost day's line has every letter. That a won day's does is only tested.
 - **Adding a score never lowers a best,** or changes another quest's.
 - **A market's heroic word has 11 to 17 letters, and doesn't recur within 30 dates.** Its orders ask
   for ×4 to ×7, and for 5 to 9 words.

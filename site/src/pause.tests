@@ -152,8 +152,9 @@ test "the line goes on after a catch, even in the mist, and gives away no letter
     heroic = chase_next(tab)
     hen = active_word(tab)
     type_keys(tab, hen)
+    dots = if quest == "Face the Dragon" { heroic.typed.size - 1 } else { 0 }
     tab.press("escape")
-    expect line_of(tab) == "{heroic.typed}({hen})—"
+    expect line_of(tab) == "{"•".repeat(dots)}{heroic.typed[dots..]}({hen})—"
     tab.click("Carry on")
     type_keys(tab, "{heroic.rest[..2]}?")
     tab.click("Pause")

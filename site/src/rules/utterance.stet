@@ -1,4 +1,5 @@
-// All that the hero said in a day, in one breath, such as "mag(goos(scone)e)nanimous!".
+// All that the hero said in a day, in one breath, such as "mag(goos(scone)e)nanimous!". Until the
+// day is over, it keeps the Dragon's mist, as in "•n(•u(••d(doorknob)—".
 import ./day { Day }
 import ./errands { Word }
 import ./said { Mark, letters, said, taken_up_at, to_last_bracket }
@@ -64,13 +65,13 @@ pub fn utterance(day: Day) -> List<Phrase> {
 
     match deed {
       :chased(_, suspended, depth) => {
-        text = bracket + suspended.word[from..suspended.typed]
+        text = bracket + piece(day, suspended.word, depth - 1, from, suspended.typed)
         phrases.push(Phrase { text, depth: depth - 1 })
         from = 0
         bracket = "("
       }
       :caught(word, resumed, depth) => {
-        phrases.push(Phrase { text: "{bracket}{word[from..]})", depth })
+        phrases.push(Phrase { text: "{bracket}{piece(day, word, depth, from, word.size)})", depth })
         from = resumed.typed
         bracket = ""
       }
@@ -79,11 +80,35 @@ pub fn utterance(day: Day) -> List<Phrase> {
   }
 
   text = match day.errands.active() {
-    some(active) => "{bracket}{active.word[from..active.typed]}—"
+    some(active) => "{bracket}{piece(day, active.word, day.errands.depth(), from, active.typed)}—"
     none => "{day.heroic_word[from..]}!"
   }
 
   phrases + [Phrase { text, depth: day.errands.depth() }]
+}
+
+// Some of a word's letters, with a dot for each that the mist hides.
+fn piece(day: Day, word: Word, depth: Int, from: Int, to: Int) -> Text {
+  require 0 <= from <= to <= word.size
+  claim result.bytes == shown(day, letters(word, depth, from, to))
+
+  hidden = letters_in_mist(day, word, depth)
+  var text = ""
+  for at in from..to {
+    invariant text.bytes == shown(day, letters(word, depth, from, at))
+
+    text.add(if at < hidden { "•" } else { word[at..at + 1] })
+  }
+
+  text
+}
+
+// How many of a word's letters the mist hides, from its first. It lifts at the end of the day.
+fn letters_in_mist(day: Day, word: Word, depth: Int) -> Int {
+  if day.is_over() or not day.quest.is_misty { return 0 }
+  errand = day.errands.stack.get(depth) else return 0
+  is_in_view = depth == day.errands.depth() and not day.is_from_memory
+  if errand.word != word or is_in_view { 0 } else { max(errand.typed - 1, 0) }
 }
 
 pub fn in_one_breath(day: Day) -> Text { utterance(day).map(phrase => phrase.text).join("") }

@@ -1,4 +1,4 @@
-import ./day { magnanimous_day, play, wizard_day }
+import ./day { magnanimous_day, misty_day, play, wizard_day }
 
 test "the utterance brackets each digression at the letter where it began" {
   var day = magnanimous_day()
@@ -42,4 +42,24 @@ test "the day so far carries on after a catch" {
   expect in_one_breath(day) == "in(nectarine)—"
   play(edit day, "de")
   expect in_one_breath(day) == "in(nectarine)de—"
+}
+
+test "a word that the bard has shown goes back into the mist when it's suspended" {
+  var day = misty_day()
+  play(edit day, "in(nu(und(doorknob)e", ["nutcracker", "underwear", "doorknob"])
+  expect in_one_breath(day) == "•n(•u(•••(doorknob)e—"
+  expect day.ask_bard()
+  play(edit day, "r")
+  expect in_one_breath(day) == "•n(•u(und(doorknob)er—"
+  play(edit day, "(", ["raspberry"])
+  expect utterance(day).map(phrase => "{phrase.depth} {phrase.text}")
+    == ["0 •n", "1 (•u", "2 (•••", "3 (doorknob)", "2 •r", "3 (—"]
+}
+
+test "a word keeps its last letter through two chases in a row, and sunset lifts the mist" {
+  var day = misty_day()
+  play(edit day, "ind(doorknob)(bu", ["doorknob", "buttercup"])
+  expect in_one_breath(day) == "••d(doorknob)(bu—"
+  day.pass_time(90_000)
+  expect in_one_breath(day) == "ind(doorknob)(bu—"
 }
