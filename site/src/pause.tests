@@ -1,5 +1,5 @@
 import test_tabs { BrowserTab, becomes_true, css, wait }
-import ./marketgoer { clock_at, open_title, type_steadily }
+import ./marketgoer { clock_at, open_title, orders_shown, type_steadily }
 import ./player { active_word, approach_chicken, chase_next, start, text_of, type_keys }
 import ./rules/market { market_on }
 import ./rules/typist { play_market }
@@ -33,6 +33,55 @@ test "the Space that ends a pause doesn't also chase, and the next doesn't pause
   tab.press("space")
   expect text_of(tab, ".suspended li") == broken.hidden()
   expect not tab.is_visible("The hens will wait")
+}
+
+// Types "pra" at the Wizard's market, which brings "accordion" in reach.
+fn approach_accordion() -> BrowserTab {
+  tab = open_title(address: "/?market=2027-01-10")
+  tab.click("Market Day")
+  type_steadily(tab, "pra")
+  expect text_of(tab, ".in-reach") == "accordion"
+  tab
+}
+
+test "a letter that's typed before Space comes up counts, and the word is still recalled" {
+  tab = approach_accordion()
+  type_steadily(tab, " accordion")
+  tab.press("escape")
+  expect line_of(tab) == "pra(accordion)—"
+  tab.key_down("space")
+  tab.press("i")
+  tab.key_up("space")
+  tab.press("s")
+  expect active_word(tab) == "PRAIS_______"
+  type_keys(tab, "eworthy")
+  expect orders_shown(tab, ".board").ends_with("recall 1 of 6")
+}
+
+test "a Space that's held carries on at once and chases nothing, but a fresh one chases" {
+  tab = approach_accordion()
+  tab.press("escape")
+  tab.key_down("space")
+  expect tab.count(css("dialog")) == 0
+  for _ in 0..4 {
+    wait(250ms)
+    tab.key_repeat("space")
+  }
+
+  tab.key_up("space")
+  expect active_word(tab) == "PRAiseworthy"
+  tab.press("space")
+  expect active_word(tab) == "accordion"
+}
+
+test "Space presses “Start over” or “Quests”, if the focus has been moved there" {
+  tab = approach_accordion()
+  tab.press("escape")
+  tab.press_in("Start over", "space")
+  expect active_word(tab) == "praiseworthy" and tab.count(css("dialog")) == 0
+  tab.press("escape")
+  tab.press_in("Quests", "space")
+  expect text_of(tab, "h1") == "But First, the Chickens"
 }
 
 test "leaving the tab pauses the day" {
