@@ -40,8 +40,9 @@ are the ballad's. Before the day's first right letter, "So will the sun…" stan
 - Pausing and reading cost no daylight, and change no word, hen or result.
 - A long line opens at its end, and scrolls by touch or by the arrow keys. Its type is 11 pixels or
   more, with room for two rows or more, and the three buttons and a market's orders stay in view.
-- "Carry on" has the focus. Tab goes through the buttons and then round to the line, and Esc carries
-  on from any of them.
+- "Carry on" has the focus. There Space carries on as it goes down, as Enter does, so the next letter
+  counts even if Space is still down. That press chases nothing, however long it's held.
+- Tab goes through the buttons and then round to the line, and Esc carries on from any of them.
 - The line never has a letter that's still owed. Against the Dragon it has a dot for each typed letter
   that the mist hides, for screen readers too, as in `•n(•u(••d(doorknob)—`. So a suspended or resumed
   word keeps only its last typed letter, however many pieces it's in. Finished words are whole, and a

@@ -26,11 +26,27 @@ pub view Pause(on.key: KeyEvent) {
       </div>
     }
     <div class="row">
-      <button class="primary" autofocus on.click={game.resume()}>"Carry on"</button>
+      <button
+        class="primary"
+        autofocus
+        on.click={game.resume()}
+        on.keydown={resume_on_space(event)}
+      >
+        "Carry on"
+      </button>
       <button on.click={game.play_again()}>"Start over"</button>
       <button on.click={game.go_home()} on.keydown.tab={tab_to_line(event)}>"Quests"</button>
     </div>
   </dialog.Dialog>
+}
+
+// The browser would press the button as Space comes up, which may be after the next letter. The
+// press goes no further, or the day that it has resumed would take it for a chase.
+fn resume_on_space(event: KeyEvent) {
+  if event.key != " " or event.repeat { return }
+  event.prevent_default()
+  event.stop_propagation()
+  game.resume()
 }
 
 // The line comes before the buttons, so Tab would otherwise reach it by way of the browser's bars.

@@ -45,6 +45,7 @@ fn approach_accordion() -> BrowserTab {
 }
 
 test "a letter that's typed before Space comes up counts, and the word is still recalled" {
+  set_time_limit(2m)
   tab = approach_accordion()
   type_steadily(tab, " accordion")
   tab.press("escape")
@@ -59,6 +60,7 @@ test "a letter that's typed before Space comes up counts, and the word is still 
 }
 
 test "a Space that's held carries on at once and chases nothing, but a fresh one chases" {
+  set_time_limit(2m)
   tab = approach_accordion()
   tab.press("escape")
   tab.key_down("space")
@@ -75,6 +77,7 @@ test "a Space that's held carries on at once and chases nothing, but a fresh one
 }
 
 test "Space presses “Start over” or “Quests”, if the focus has been moved there" {
+  set_time_limit(2m)
   tab = approach_accordion()
   tab.press("escape")
   tab.press_in("Start over", "space")
