@@ -1,6 +1,6 @@
 import test_tabs { BrowserTab, css, wait }
 import ./layout { windows }
-import ./marketgoer { win_nested }
+import ./marketgoer { open_title, win_nested }
 import ./player { active_word, chase_next, start, text_of, type_keys }
 
 with test_tabs
@@ -196,6 +196,34 @@ test "however the day ended, no key of the game disturbs the ballad, and Enter p
     expect text_of(tab, ".chip") == "0 eggs | 75 s"
     tab.close()
   }
+}
+
+// The day has just ended.
+fn expect_ballad_to_outlast_enter(tab: BrowserTab, verdict: Str, figures: Str) {
+  wait(1s)
+  tab.key_down("enter")
+  for _ in 0..10 {
+    wait(500ms)
+    tab.key_repeat("enter")
+  }
+
+  tab.key_up("enter")
+  expect text_of(tab, "h1") == verdict
+  tab.press("enter")
+  expect text_of(tab, ".chip") == figures
+  tab.close()
+}
+
+test "an Enter that's held through the dusk leaves the ballad, and a fresh one plays again" {
+  set_time_limit(5m)
+  expect_ballad_to_outlast_enter(play_until_dusk(:won), "The Wizard is vanquished", "0 eggs | 75 s")
+  lost = play_until_dusk(:lost_at_sunset)
+  expect_ballad_to_outlast_enter(lost, "The sun set first", "0 eggs | 75 s")
+
+  market = open_title(address: "/?market=2027-01-09")
+  market.click("Market Day")
+  type_keys(market, "undefeatable")
+  expect_ballad_to_outlast_enter(market, "The Dragon is vanquished", "0 eggs | 90 s")
 }
 
 fn move_focus(tab: BrowserTab, key: Str, button: Str) {
