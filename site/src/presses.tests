@@ -1,6 +1,8 @@
 // Quick typists overlap their keys, and anyone may hold one down.
-import test_tabs { BrowserTab, css }
-import ./player { active_word, approach_chicken, start, text_of }
+import test_tabs { BrowserTab, css, wait }
+import ./game { Screen }
+import ./marketgoer { open_title }
+import ./player { active_word, approach_chicken, start, text_of, type_keys }
 
 with test_tabs
 
@@ -44,4 +46,74 @@ test "whichever key carries on, it does no more, and the next letter counts befo
       tab.close()
     }
   }
+}
+
+// Each screen, with all that can have the focus there.
+const places: List<(Screen, List<Text>)> = [
+  (:title, ["Face the Troll", "Market Day", "Mute"]),
+  (:playing, ["Pause", "Mute"]),
+  (:paused, ["Carry on", "Start over", "Quests", "The day so far"]),
+  (:dusk, ["Pause", "Mute"]),
+  (
+    :recital,
+    ["The bard’s ballad", "Verses", "Show the whole ballad", "Play again", "Quests", "Mute"],
+  ),
+]
+
+fn reach(screen: Screen) -> BrowserTab {
+  if screen == :title { return open_title() }
+  tab = start()
+  word = active_word(tab)
+  type_keys(tab, if screen is :dusk | :recital { word } else { word[..1] })
+  if screen == :paused { tab.press("escape") }
+  if screen == :recital { wait(3200ms) }
+  tab
+}
+
+// A press may act as it goes down or as it comes up, but not at both, and never in between.
+fn acts_at_most_once(tab: BrowserTab, key: Str, is_dusk: Bool) -> Bool {
+  before = tab.screen()
+  tab.key_down(key)
+  has_acted = tab.screen() != before
+  if is_dusk { wait(3200ms) }
+  held = tab.screen()
+  for _ in 0..2 {
+    tab.key_repeat(key)
+    if tab.screen() != held { return false }
+  }
+
+  tab.key_up(key)
+  tab.screen() == held or not (has_acted or is_dusk)
+}
+
+fn find_second_acts(key: Str) -> List<Text> {
+  var faults = List<Text>()
+  for (screen, controls) in places {
+    for control in controls {
+      tab = reach(screen)
+      tab.focus(control)
+      if not acts_at_most_once(tab, key, screen == :dusk) {
+        faults.push("{screen.name}: {control}")
+      }
+
+      tab.close()
+    }
+  }
+
+  faults
+}
+
+test "one press of Enter acts at most once, on any screen and wherever the focus is" {
+  set_time_limit(10m)
+  expect find_second_acts("enter") == []
+}
+
+test "so does one press of Space" {
+  set_time_limit(10m)
+  expect find_second_acts("space") == []
+}
+
+test "so does one press of Escape" {
+  set_time_limit(10m)
+  expect find_second_acts("escape") == []
 }
