@@ -90,9 +90,10 @@ The ticket left these open:
 - A chase is a choice, so it takes Space. The matching letter went to the suspended word, so the
   hen's word is typed from its own first letter.
 - A wrong letter costs half a second, and can't start a chase. A hen's last letter can start one.
-- A key that's held down counts once, and the game's keys do nothing in the three seconds of dusk.
+- A key that's held down counts once, whatever comes up meanwhile. Only Tab and the keys that scroll
+  repeat, as on any page. The game's keys do nothing in the three seconds of dusk.
 - At the ballad, Space presses a button only if the player has moved the focus to it, and the game's
-  other keys do nothing. Enter, with the focus unmoved, plays the same quest again.
+  other keys do nothing. A fresh Enter, with the focus unmoved, plays the same quest again.
 - A resumed word shows the letters already typed, and blanks for the rest. In the Dragon's mist it
   shows only the last letter typed.
 - Besides the pause, memory gets two helps. The bard sells the word for five seconds. The running

@@ -41,13 +41,14 @@ pub view Recital() {
     sound.play_lute(@sung - 1)
   }
 
-  // The panel itself takes the focus, since a stray Space would press any button that had it.
+  // The panel itself takes the focus, since a stray Space would press any button that had it. An
+  // Enter that's repeating went down before the ballad came.
   <section
     class="recital"
     aria-label="The bard’s ballad"
     tabindex="-1"
     autofocus
-    on.keydown.enter={if event.target_is_self { game.play_again() }}
+    on.keydown.enter={if event.target_is_self and not event.repeat { game.play_again() }}
   >
     <Verdict/>
     <div class="scroll" tabindex="0" role="log" aria-label="Verses">
