@@ -1,7 +1,8 @@
 // However long the day was, the couplet that's being sung can be read.
 import test_tabs { BrowserTab, css, wait }
-import ./layout { fits }
+import ./layout { fits, windows }
 import ./marketgoer { open_title, win_nested }
+import ./player { chase_next, text_of, type_keys }
 
 with test_tabs
 
@@ -17,10 +18,15 @@ fn rest(tab: BrowserTab, time: Duration) {
   wait(time)
 }
 
-fn win_market(chases: Int) -> BrowserTab {
+fn start_market() -> BrowserTab {
   tab = open_title(address: "/?market=2027-01-10")
   tab.set_reduced_motion(true)
   tab.click("Market Day")
+  tab
+}
+
+fn win_market(chases: Int) -> BrowserTab {
+  tab = start_market()
   _ = win_nested(tab, chases)
   tab.set_frame_rate(1)
   tab
@@ -68,6 +74,73 @@ test "so is the last after “Show the whole ballad”, and scrolling back reach
         tab.bounding_box(css(".utterance span", text: "pra")),
         tab.bounding_box(css(".scroll")),
       )
+    }
+
+    tab.close()
+  }
+}
+
+// The extra windows are on either side of the style's steps.
+fn every_window() -> List<(Int, Int)> {
+  var sizes = windows() + other_windows
+  for width in [568, 700, 800, 1280, 1920, 2560] {
+    for height in [479, 480, 600, 601, 740] { sizes.push((width, height)) }
+  }
+
+  sizes
+}
+
+test "the couplet that names all 29 hens is whole and uncovered in every window" {
+  set_time_limit(10m)
+  tab = win_market(29)
+  wait(30 * 2600ms)
+  expect text_of(tab, ".verse:last-of-type").bytes.count(letter => letter == ',') >= 28
+  expect find_hiding_windows(tab, every_window()) == []
+}
+
+test "so is the one that names the 46 words of a lost day, and the verdict keeps its heading" {
+  set_time_limit(10m)
+  tab = start_market()
+  for _ in 0..45 { _ = chase_next(tab, patience: 250ms) }
+  while tab.count(css(".coach")) == 1 { type_keys(tab, "qz") }
+  wait(3250ms)
+  tab.click("Show the whole ballad")
+  expect text_of(tab, ".verse:last-of-type").split_text("“").list().size == 47
+  expect find_hiding_windows(tab, every_window()) == []
+  for (width, height) in every_window() {
+    tab.resize(width, height)
+    has_heading = fits(tab.bounding_box(css("h1")), tab.bounding_box(css("header")))
+    has_buttons = fits(tab.bounding_box(css("footer")), tab.bounding_box(css(".recital")))
+    expect (width, height, has_heading, has_buttons) == (width, height, true, true)
+  }
+}
+
+test "where there's room, the line stays in sight while the verses go by" {
+  set_time_limit(5m)
+  tab = win_market(12)
+  tab.click("Show the whole ballad")
+  for (width, height) in short_windows + [(1280, 720)] {
+    tab.resize(width, height)
+    expect fits(tab.bounding_box(css(".utterance")), tab.bounding_box(css(".scroll")))
+  }
+}
+
+// How far down the scrolling box the third couplet is.
+fn reading_place(tab: BrowserTab) -> F64 {
+  tab.bounding_boxes(css(".verse"))[2].y - tab.bounding_box(css(".scroll")).y
+}
+
+test "reading back keeps its place while new couplets come, however long they are" {
+  set_time_limit(10m)
+  for (width, height) in [(1920, 601), (320, 480)] {
+    tab = win_market(12)
+    wait(11 * 2600ms)
+    tab.resize(width, height)
+    tab.scroll_by(css(".verse:last-of-type"), 0.0, -200.0)
+    place = reading_place(tab)
+    for sung in 13..=16 {
+      wait(2600ms)
+      expect tab.count(css(".verse")) == sung and (reading_place(tab) - place).abs() <= 1.0
     }
 
     tab.close()
