@@ -107,6 +107,10 @@ The ticket left these open:
   touch keys shrink, to no less than 30 pixels.
 - The ballad's one-breath line breaks only beside a bracket, unless a piece is wider than the line. No
   pattern comes twice in 16 consecutive chases, or in 16 consecutive couplets about catches.
+- The couplet that's being sung is whole and uncovered. The one-breath line stays in sight where there's
+  room, and otherwise scrolls away. If a couplet that names many hens needs more, the verdict gives way
+  as far as its heading, and can be scrolled. In a small window, one that names over 30 or so takes
+  smaller type, of 11 pixels or more. Reading back keeps its place while new couplets come.
 - Mute ends every sound at once, playing or queued, in every tab. Unmuting brings none of them back.
 
 ## Limits
@@ -115,6 +119,8 @@ The ticket left these open:
   word or a hen in reach.
 - The smallest windows are 320×480 and 568×260. In those, the banner's caption, the foe's taunt and
   the notice of a stumble are in type of 6 to 8 pixels, and an offer covers the hero's head.
+- In those windows, a single couplet that names more than about 50 words is taller than the ballad's
+  whole panel, and has to be scrolled. That takes a day with as many chases, each inside the last.
 
 ## What's proved
 
@@ -213,6 +219,8 @@ No proof says where writing goes, or whether it can be seen.
   they cover no word or figure. The size of their type is judged by the height of its lines.
 - The pause's line on the page: its text and colors, and that a market with many pauses ends like one
   with none. A line of 45 chases fits those windows, opens at its end, and scrolls by touch and by keys.
+- That nothing covers or cuts off a couplet as it's sung: each couplet of 12 and 29 chases in 8 windows,
+  and the longest of a won day and a lost one in over 60, up to 2560 pixels wide.
 - That the orders have air at 1280×720, and that only the choice that Enter would start is gold.
   test/gold.py reads the title's colors in the built site.
 - That no key of the game disturbs the ballad, whether the day was won or lost.

@@ -22,6 +22,9 @@ const couplet_time = 2600ms
 // Deeper digressions than this are set in no further, or there'd be no room for their words.
 const deepest_indent = 6
 
+// A couplet of more characters names 30 words or so, and takes smaller type in a small window.
+const long_couplet_size = 420
+
 pub view Recital() {
   live couplets = compose(game.today)
   var sung = 1
@@ -51,13 +54,26 @@ pub view Recital() {
     on.keydown.enter={if event.target_is_self and not event.repeat { game.play_again() }}
   >
     <Verdict/>
-    <div class="scroll" tabindex="0" role="log" aria-label="Verses">
-      <div>
-        <OneBreath class="utterance" day={game.today}/>
-        for at, couplet in @couplets[..@sung] key at { <Verse couplet={couplet}/> }
-        if @sung < @couplets.size {
-          <button class="link" on.click={@sung = @couplets.size}>"Show the whole ballad"</button>
-        }
+    <div class="verses">
+      // This unseen twin of the couplet that's being sung holds room for it, and for the link.
+      <div class="room">
+        <Verse class="twin" couplet={@couplets[@sung - 1]}/>
+        if @sung < @couplets.size { <br/> }
+      </div>
+      <div class="scroll" tabindex="0" role="log" aria-label="Verses">
+        <div>
+          <div>
+            <OneBreath class="utterance" day={game.today}/>
+            for at, couplet in @couplets[..@sung] key at {
+              <Verse class="verse" couplet={couplet}/>
+            }
+            if @sung < @couplets.size {
+              <button class="link" on.click={@sung = @couplets.size}>
+                "Show the whole ballad"
+              </button>
+            }
+          </div>
+        </div>
       </div>
     </div>
     <footer>
@@ -119,9 +135,10 @@ fn market_standing(market: Market) -> Text {
   "Best: {best.rosettes} of 3 rosettes, {best.eggs} eggs."
 }
 
-view Verse(couplet: Couplet) {
+view Verse(couplet: Couplet, ...p) {
   <p
-    class="verse"
+    ...
+    class.long={(couplet.first + couplet.second).char_count() > long_couplet_size}
     style.margin-inline-start="{min(couplet.depth, deepest_indent) * 2}%"
     style.border-color={hue_at(couplet.depth).color}
   >
