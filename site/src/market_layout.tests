@@ -12,7 +12,7 @@ with test_tabs, Lettering = Unwritten {}, Clock = clock_at("2027-01-09T12:00:00Z
 
 // Each part is a selector, and the frame that it has to be inside. What one selector matches may
 // not overlap. A line of 10-pixel type is 12 pixels high.
-fn expect_clear_in_every_window(tab: BrowserTab, parts: [(Str, Str)]) {
+pub fn expect_clear_in_every_window(tab: BrowserTab, parts: [(Str, Str)]) {
   var faults = List<Text>()
   for (width, height) in windows() + [(375, 553), (1100, 480), (1280, 720)] {
     tab.resize(width, height)

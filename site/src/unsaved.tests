@@ -1,6 +1,7 @@
-import test_tabs { BrowserTab, css }
-import ./marketgoer { clock_at, win_nested }
-import ./player { open_phone, text_of }
+import test_tabs { BrowserTab, css, wait }
+import ./market_layout { expect_clear_in_every_window }
+import ./marketgoer { clock_at, store_win, win_nested }
+import ./player { active_word, open_phone, text_of, type_keys }
 
 with test_tabs, Clock = clock_at("2027-01-09T12:00:00Z")
 
@@ -72,4 +73,79 @@ test "with working storage there's no notice" {
     tab.tap("Quests")
     expect notice(tab) == ""
   }
+}
+
+// The blacksmith's market has the longest orders, and large records take the most room.
+fn fail_to_save_best_and_mute() -> BrowserTab {
+  tab = open_phone(320, 480, address: "/?market=2027-04-14")
+  tab.set_reduced_motion(true)
+  tab.store(:local, "records", `{"eggs": {"wizard": 1234, "dragon": 1234}}`)
+  store_win(tab, "2027-01-09", 3, 1234)
+  tab.set_storage_full(true)
+  tab.tap("Mute")
+  tab.tap("Face the Troll")
+  _ = win_nested(tab, 1)
+  wait(2600ms)
+  tab
+}
+
+fn expect_a_clear_ballad(tab: BrowserTab) {
+  expect_clear_in_every_window(tab, [
+    ("[role=alert], .mute, footer button, h1 + *, .standing, .scroll", "main"),
+    ("[role=alert], h1, .orders li, footer button", ".recital"),
+    (".verse:last-of-type, .link", ".scroll"),
+  ])
+}
+
+fn expect_a_clear_pause(tab: BrowserTab) {
+  wait(250ms)
+  expect_clear_in_every_window(tab, [
+    ("dialog", "main"),
+    ("[role=alert], dialog :is(h2, h2 + p, .so-far, .practice, li, button)", "dialog"),
+  ])
+}
+
+fn expect_a_clear_title(tab: BrowserTab) {
+  expect_clear_in_every_window(tab, [
+    ("[role=alert], .stage, nav button", "main"),
+    (".how", ".stage"),
+  ])
+}
+
+test "the notice covers nothing and crowds nothing out, in any window, at the ballad or the title" {
+  set_time_limit(10m)
+  tab = fail_to_save_best_and_mute()
+  expect_a_clear_ballad(tab)
+  tab.press_in("Quests", "enter")
+  expect notice(tab) == "This device couldn’t save your best or Mute."
+  expect_a_clear_title(tab)
+}
+
+test "nor does it in a pause, before the first letter or after it, and it stays out of the day" {
+  set_time_limit(10m)
+  tab = fail_to_save_best_and_mute()
+  tab.press_in("Quests", "enter")
+  tab.press_in("Market Day", "enter")
+  expect notice(tab) == ""
+  tab.press("escape")
+  expect notice(tab) == "This device couldn’t save your best or Mute."
+  expect_a_clear_pause(tab)
+  tab.press("escape")
+  type_keys(tab, active_word(tab)[..1])
+  tab.press("escape")
+  expect_a_clear_pause(tab)
+}
+
+test "nor does the longest notice, at a market's ballad or the title"
+    with Clock = clock_at("2027-04-14T12:00:00Z") {
+  set_time_limit(10m)
+  tab = fail_to_save_best_and_mute()
+  tab.press_in("Quests", "enter")
+  tab.press_in("Market Day", "enter")
+  _ = win_nested(tab, 1)
+  wait(2600ms)
+  expect_a_clear_ballad(tab)
+  tab.press_in("Quests", "enter")
+  expect notice(tab) == "This device couldn’t save your best or your market win or Mute."
+  expect_a_clear_title(tab)
 }
