@@ -111,6 +111,9 @@ The ticket left these open:
   room, and otherwise scrolls away. If a couplet that names many hens needs more, the verdict gives way
   as far as its heading, and can be scrolled. In a small window, one that names over 30 or so takes
   smaller type, of 11 pixels or more. Reading back keeps its place while new couplets come.
+- If a best, a market's win or Mute can't be saved, a notice names it in the pause, at the ballad and on
+  the title, for as long as it's unsaved. The notice has its own place there, takes no focus and needs no
+  dismissing. During a day, it waits.
 - Mute ends every sound at once, playing or queued, in every tab. Unmuting brings none of them back.
 
 ## Limits
@@ -119,7 +122,7 @@ The ticket left these open:
   word or a hen in reach.
 - The smallest windows are 320×480 and 568×260. In those, the banner's caption, the foe's taunt and
   the notice of a stumble are in type of 6 to 8 pixels, and an offer covers the hero's head.
-- In those windows, a single couplet that names more than about 50 words is taller than the ballad's
+- In those windows, a single couplet that names more than about 45 words is taller than the ballad's
   whole panel, and has to be scrolled. That takes a day with as many chases, each inside the last.
 
 ## What's proved
@@ -221,6 +224,10 @@ No proof says where writing goes, or whether it can be seen.
   with none. A line of 45 chases fits those windows, opens at its end, and scrolls by touch and by keys.
 - That nothing covers or cuts off a couplet as it's sung: each couplet of 12 and 29 chases in 8 windows,
   and the longest of a won day and a lost one in over 60, up to 2560 pixels wide.
+- That each failed save is told, and that its notice covers nothing in 30 windows. The tests fill
+  the storage. Storage that's refused was tried by hand.
+- That a held Enter, Space or Esc acts at most once, on every screen, and that a letter counts while the
+  key that carried on is still down.
 - That the orders have air at 1280×720, and that only the choice that Enter would start is gold.
   test/gold.py reads the title's colors in the built site.
 - That no key of the game disturbs the ballad, whether the day was won or lost.
@@ -242,4 +249,4 @@ views and the sound.
 The page uses Stet's look, dialog and icons. It leaves out widgets/shortcuts, which is for named
 commands with a palette and a help sheet: here nearly every key is a letter of the game, and all of
 them go through one handler. It leaves out widgets/toasts, for a filled order and for a bad link,
-since on a small phone a toast would lie over the keys or the menu.
+and Stet's own notice of a failed save, since on a small phone they would lie over the keys or the menu.

@@ -43,8 +43,9 @@ var pace = Pace()
 // The ballad names the words that were hidden, so it has to wait for the end of the day.
 tested claim (@screen is :dusk | :recital) == @today.is_over()
 
-live saved_records = storage.slot("records", Records {})
+live saved_records = storage.slot("records", Records {}, shows_notice: false)
 pub live records = @saved_records.value
+pub live is_best_unsaved = @saved_records.has_failed
 
 // Shows a quest's foe and country behind the title.
 pub fn preview(quest: Quest) {

@@ -7,6 +7,7 @@
 .utterance { margin-block: auto; font-size: inherit; }
 
 .market { margin-block: 12px; font-size: 14px; }
+.unsaved { margin-block: 6px; color: var(--crimson); }
 
 @media (width < 400px) or (height < 340px) {
   .pause:has(.so-far) { gap: 8px; }
@@ -14,8 +15,8 @@
   .market { margin-block: 8px; font-size: 12px; }
 }
 
-/* On a phone on its side, the heading and the margins make room for the line. */
+/* On a phone on its side, the heading and the margins make room for the line, or for a notice. */
 @media (height < 400px) {
-  .pause:has(.so-far) { gap: 7px; max-height: calc(100dvh - 12px); padding-block: 8px; }
-  .pause:has(.so-far) h2 { font-size: 18px; }
+  .pause:has(.so-far, .unsaved) { gap: 7px; max-height: calc(100dvh - 12px); padding-block: 8px; }
+  .pause:has(.so-far, .unsaved) h2 { font-size: 18px; }
 }

@@ -2,6 +2,7 @@ import widgets/dialog
 import ./game
 import ./one_breath { OneBreath }
 import ./order_list { OrderList }
+import ./unsaved { Unsaved }
 
 // A keydown never leaves a dialog, so `on.key` hands it to the page.
 pub view Pause(on.key: KeyEvent) {
@@ -25,6 +26,7 @@ pub view Pause(on.key: KeyEvent) {
         <OrderList day={game.today} is_airy={true}/>
       </div>
     }
+    <Unsaved class="unsaved"/>
     <div class="row">
       <button
         class="primary"

@@ -38,6 +38,7 @@ h1 { margin: 0 0 0.3em; font-size: 1.8em; font-weight: bold; line-height: 1.15; 
 :is(.verse, .twin) span { display: block; padding-inline-start: 1em; text-indent: -1em; }
 
 footer { display: flex; flex-wrap: wrap; gap: 0.6em; padding: 0.8em 1.5em; background: #f6e8c6; }
+.unsaved { flex: 1 1 13em; margin: 0; align-self: center; color: #a52d1f; }
 
 @keyframes rise { from { opacity: 0; translate: 0 12px; } }
 
@@ -74,8 +75,13 @@ footer { display: flex; flex-wrap: wrap; gap: 0.6em; padding: 0.8em 1.5em; backg
   footer button { min-height: 34px; padding-block: 0; font-size: 14px; }
 }
 
-@container (width < 900px) or (height < 480px) {
+@container (width < 1100px) or (height < 560px) {
   .long { font-size: max(11px, 0.75em); }
+}
+
+/* On the smallest phone, the notice of a failed save takes room that a long couplet needs. */
+@container (width < 360px) and (height < 520px) {
+  .recital:has(.unsaved) .verses { font-size: 12.5px; }
 }
 
 @container (height < 320px) {

@@ -16,6 +16,7 @@ import ./rules/utterance { in_one_breath }
 import ./rules/wins { best_on }
 import ./sound
 import ./rating { Rosettes, Stars }
+import ./unsaved { Unsaved }
 
 const couplet_time = 2600ms
 
@@ -23,7 +24,7 @@ const couplet_time = 2600ms
 const deepest_indent = 6
 
 // A couplet of more characters names 30 words or so, and takes smaller type in a small window.
-const long_couplet_size = 420
+const long_couplet_size = 360
 
 pub view Recital() {
   live couplets = compose(game.today)
@@ -80,6 +81,7 @@ pub view Recital() {
       <button class="primary" on.click={game.play_again()}>"Play again"</button>
       <button on.click={game.go_home()}>"Quests"</button>
       <CopyButton couplets={@couplets}/>
+      <Unsaved class="unsaved"/>
     </footer>
   </section>
 }

@@ -3,8 +3,9 @@ import browser
 import storage
 import ./rules/day { Outcome }
 
-live saved_muting = storage.slot("muted", false)
+live saved_muting = storage.slot("muted", false, shows_notice: false)
 pub live is_muted = @saved_muting.value
+pub live is_muting_unsaved = @saved_muting.has_failed
 
 // A browser allows sound only after a click or a key press, so this is made for the first tone.
 var audio: AudioContext? = none

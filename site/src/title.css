@@ -43,6 +43,8 @@ nav button { display: grid; gap: 2px; height: auto; padding: 10px 14px; justify-
 nav button:hover { background: var(--parchment); }
 nav button.chosen:focus { background: var(--gold); }
 
+.unsaved { grid-column: 1 / -1; margin: 0; color: var(--gold); text-align: center; }
+
 nav strong { font-size: 20px; }
 nav small { font-size: 14px; font-weight: normal; color: var(--ink); }
 .best { display: flex; gap: 0.5em; align-items: center; justify-content: center; }
@@ -102,4 +104,10 @@ nav .today { align-content: center; padding-block: 0; font-size: 14px; }
   nav button { padding-block: 2px; }
   nav .stall { display: flex; gap: 1em; justify-content: center; min-height: 36px; padding-block: 0; }
   nav .today, .notice { flex: none; width: 120px; min-height: 0; font-size: 11px; }
+}
+
+/* In a short window, the name makes room for the notice of a failed save. */
+@media (height < 560px) and (orientation: landscape) {
+  .unsaved { margin-block: -2px; }
+  :global(main:has(.unsaved)) h1 { font-size: clamp(1.4em, 100dvh - 244px, 1.8em); }
 }

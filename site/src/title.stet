@@ -7,6 +7,7 @@ import ./rules/quests { Quest }
 import ./rules/records { stars }
 import ./rules/wins { best_on, streak }
 import ./rating { Rosettes, Stars }
+import ./unsaved { Unsaved }
 
 pub view Title() {
   <div class="title">
@@ -50,6 +51,7 @@ fn choose_market() {
 
 pub view QuestMenu() {
   <nav aria-label="Quests">
+    <Unsaved class="unsaved"/>
     for quest in Quest.all {
       is_chosen = quest == game.today.quest and game.today.market is none
       <button

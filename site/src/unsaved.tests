@@ -91,7 +91,7 @@ fn fail_to_save_best_and_mute() -> BrowserTab {
 
 fn expect_a_clear_ballad(tab: BrowserTab) {
   expect_clear_in_every_window(tab, [
-    ("[role=alert], .mute, footer button, h1 + *, .standing, .scroll", "main"),
+    ("[role=alert], .mute, footer button, .tally li, .standing, .scroll", "main"),
     ("[role=alert], h1, .orders li, footer button", ".recital"),
     (".verse:last-of-type, .link", ".scroll"),
   ])
