@@ -43,6 +43,7 @@ are the ballad's. Before the day's first right letter, "So will the sun…" stan
 - "Carry on" has the focus. There Space carries on as it goes down, as Enter does, so the next letter
   counts even if Space is still down. That press chases nothing, however long it's held.
 - Tab goes through the buttons and then round to the line, and Esc carries on from any of them.
+- A click or a tap outside the pause's card carries on, and does nothing else.
 - The line never has a letter that's still owed. Against the Dragon it has a dot for each typed letter
   that the mist hides, for screen readers too, as in `•n(•u(••d(doorknob)—`. So a suspended or resumed
   word keeps only its last typed letter, however many pieces it's in. Finished words are whole, and a
@@ -72,12 +73,13 @@ An order pays no eggs. If the day is won, each filled order earns a rosette and 
   other is marked "Practice", and saves nothing. "Play again" and "Start over" keep the date.
 - Copy puts the result and a link, such as `?market=2027-01-09`, before the ballad. A link can name
   any real date from 2000 to 2099. Anything else gives today's market, with a notice.
+- A link can rehearse a market before its date, as practice.
 
 The ticket left these open:
 
 - A try starts when its button is pressed, and not at its first letter.
-- The same keys at the same moments bring the same hens, at any frame rate. The moments count from
-  the start of the try, without its pauses, since the hens run before the first letter as usual.
+- The same keys at the same moments bring the same hens, at four frames a second or more. The moments
+  count from the start of the try, without its pauses, since the hens run before the first letter as usual.
 - A linked date stays on the title until "Today's market" is pressed. A link to the local date is like
   no link, so the title moves on at midnight. The streak that's shown is always today's.
 - The orders are under the picture, or beside it on a phone on its side. They shrink to one line at the
@@ -124,6 +126,10 @@ The ticket left these open:
   the notice of a stumble are in type of 6 to 8 pixels, and an offer covers the hero's head.
 - In those windows, a single couplet that names more than about 45 words is taller than the ballad's
   whole panel, and has to be scrolled. That takes a day with as many chases, each inside the last.
+- Below four frames a second, a market's daylight and hens may differ.
+- "A new best!" is shown even if the save failed.
+- The title's name is hard to read with forced colors, and its card may overrun a tall, narrow window
+  such as 700×1400.
 
 ## What's proved
 
