@@ -1,6 +1,6 @@
 // A market's ballad is copied with a link, and the link leads back to that market.
 import test_tabs { BrowserTab, css, role, wait }
-import ./marketgoer { clock_at, open_title, stall, win_nested }
+import ./marketgoer { clock_at, open_title, orders_shown, stall, type_steadily, win_nested }
 import ./player { active_word, text_of }
 
 with test_tabs, Clock = clock_at("2027-01-09T12:00:00Z")
@@ -79,4 +79,49 @@ test "at midnight a link to today moves on, one to tomorrow counts, and any othe
   expect tabs.map(tab => Text(text_of(tab, ".date")[..10]))
     == ["2027-01-10", "2027-01-10", "2027-01-08"]
   expect tabs.map(tab => tab.count(css(".practice"))) == [0, 0, 1]
+}
+
+test "the first game in README.md runs as it's shown, after one to five seconds" {
+  set_time_limit(3m)
+  for seconds in 1..=5 {
+    tab = open_title(address: "/?market=2027-01-10")
+    tab.click("Market Day")
+    wait(1s * seconds)
+    type_steadily(tab, "pra accordioniseworthy")
+    wait(3200ms)
+    expect text_of(tab, ".utterance") == "pra(accordion)iseworthy!"
+    expect text_of(tab, ".tally li") == "30 eggs | 1 hen caught | Deepest catch ×2"
+    expect text_of(tab, ".orders b") == "0 of 1 | 0 of 3 | 1 of 6"
+    tab.close()
+  }
+}
+
+// These fail if a built-in list changes, or the way that a date draws from it.
+test "links that have been shared keep their markets" {
+  set_time_limit(2m)
+  for (date, foe, word, orders, hens) in [
+    (
+      "2000-01-01",
+      "Dragon",
+      "determination",
+      "×6 hen 0 of 1 | widow 0 of 3 | recall 0 of 9",
+      "raincoat | trousers | eiderdown",
+    ),
+    (
+      "2099-12-31",
+      "Troll",
+      "imperturbability",
+      "×4 hen 0 of 1 | mayor 0 of 3 | recall 0 of 7",
+      "raisin | moth | eagle",
+    ),
+  ] {
+    tab = open_title(address: "/?market={date}")
+    expect text_of(tab, ".date") == "{date}, the {foe}"
+    tab.click("Market Day")
+    wait(2s)
+    expect (active_word(tab), text_of(tab, ".chickens li")) == (word, hens)
+    tab.press(word[..1])
+    expect orders_shown(tab, "footer") == orders
+    tab.close()
+  }
 }

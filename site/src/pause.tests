@@ -87,6 +87,31 @@ test "Space presses “Start over” or “Quests”, if the focus has been move
   expect text_of(tab, "h1") == "But First, the Chickens"
 }
 
+// While the pause is up, all of the window outside its card is its backdrop.
+fn click_backdrop(tab: BrowserTab, x: F64, y: F64) {
+  card = tab.bounding_box(css("dialog"))
+  tab.point_at(css("dialog"), x - card.x, y - card.y)
+  tab.pointer_down()
+  tab.pointer_up()
+}
+
+test "a click outside the card carries on and does nothing else, even where Mute shows through" {
+  set_time_limit(2m)
+  tab = start()
+  type_keys(tab, active_word(tab)[..1])
+  (word, mute) = (active_word(tab), tab.bounding_box("Mute"))
+  for (x, y) in [(60.0, 300.0), (mute.x + mute.width / 2.0, mute.y + mute.height / 2.0)] {
+    tab.press("escape")
+    expect tab.is_visible("The hens will wait")
+    click_backdrop(tab, x, y)
+    expect not tab.is_visible("The hens will wait") and active_word(tab) == word
+    expect tab.attribute("Mute", "aria-pressed") == "false"
+  }
+
+  wait(1400ms)
+  expect text_of(tab, ".daylight") == "59 s"
+}
+
 test "leaving the tab pauses the day" {
   tab = start()
   type_keys(tab, active_word(tab)[..1])

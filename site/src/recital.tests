@@ -131,6 +131,45 @@ test "the verdict's stars go by the quest's own goals" {
   expect 120 <= eggs < 300 and tab.name_of(css(".stars")) == "1 of 3 stars"
 }
 
+test "a best that has all three stars leaves no next star to tell of" {
+  tab = open_title()
+  tab.store(:local, "records", `{"eggs": {"troll": 400}}`)
+  tab.click("Face the Troll")
+  _ = win_nested(tab, 0)
+  expect tab.name_of(css(".stars")) == "1 of 3 stars"
+  expect text_of(tab, ".standing") == "Your best is 400."
+}
+
+test "Copy reads “Copied” for two seconds" {
+  tab = start()
+  _ = win_nested(tab, 0)
+  tab.click("Copy")
+  for (time, label) in [(0ms, "Copied"), (1950ms, "Copied"), (100ms, "Copy")] {
+    wait(time)
+    expect text_of(tab, "footer button") == "Play again | Quests | {label}"
+  }
+}
+
+fn border_color(tab: BrowserTab, verse: Int) -> Text {
+  style = tab.attribute(css(".verse:nth-of-type({verse + 2})"), "style") else panic("it's unstyled")
+  style.cut_text("border-color").1 else panic("it has no color")
+}
+
+// The opening couplet is the heroic word's, and the next nine are the chases'.
+test "six chases' couplets are each set further in, and then their colors come round again" {
+  set_time_limit(3m)
+  tab = start("Face the Wizard")
+  _ = win_nested(tab, 9)
+  tab.click("Show the whole ballad")
+  edges = tab.bounding_boxes(css(".verse")).map(box => box.x)
+  for depth in 1..=6 { expect edges[depth] > edges[depth - 1] }
+  for depth in 7..=9 { expect edges[depth] == edges[6] }
+
+  colors = List.filled_by(10, verse => border_color(tab, verse))
+  expect colors[0].contains("rgb(185, 52, 37)")
+  expect Set.of(colors[..7]).size == 7 and colors[7..] == colors[1..4]
+}
+
 test "a Space that's been held since dusk doesn't throw the ballad away" {
   tab = start()
   type_keys(tab, active_word(tab))

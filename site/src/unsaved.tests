@@ -75,6 +75,33 @@ test "with working storage there's no notice" {
   }
 }
 
+test "the notice goes once Mute has been saved" {
+  tab = open_full_phone(320, 480)
+  tab.tap("Mute")
+  expect notice(tab) == "This device couldn’t save Mute."
+  tab.set_storage_full(false)
+  tab.tap("Mute")
+  expect notice(tab) == ""
+}
+
+test "a best that couldn't be saved is saved with the next, and its notice goes" {
+  set_time_limit(3m)
+  tab = open_full_phone(320, 480)
+  tab.tap("Face the Troll")
+  troll = win_nested(tab, 0)
+  expect notice(tab) == "This device couldn’t save your best."
+  tab.set_storage_full(false)
+  tab.tap("Quests")
+
+  // The Wizard is where "Quests" was, so a tap at once would be ignored as a double press.
+  wait(1s)
+  tab.tap("Face the Wizard")
+  wizard = win_nested(tab, 0)
+  expect notice(tab) == ""
+  tab.reload()
+  expect text_of(tab, ".best") == "Best: {troll} eggs | Best: {wizard} eggs | Not yet won"
+}
+
 // The blacksmith's market has the longest orders, and large records take the most room.
 fn fail_to_save_best_and_mute() -> BrowserTab {
   tab = open_phone(320, 480, address: "/?market=2027-04-14")
