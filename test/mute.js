@@ -230,4 +230,7 @@ for (const multiplier of [3, 4]) {
   }, "/?market=2027-07-01")
 }
 
-await fetch("/report", { method: "POST", body: report.join("\n") })
+document.body.append(Object.assign(document.createElement("pre"), {
+  id: "report",
+  textContent: report.join("\n"),
+}))
