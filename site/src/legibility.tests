@@ -3,12 +3,14 @@ import test_tabs { BoundingBox, BrowserTab, css, wait }
 import ./art/banner { banner_y }
 import ./art/lettering { Lettering }
 import ./art/stage { Stage }
-import ./layout { fits, windows }
+import ./faults { fits }
+import ./marketgoer { blacksmiths_dragon, go_five_deep_at_the_blacksmiths, open_title }
 import ./player {
   active_word, approach_chicken, chase_next, open_phone, start, start_over_until, text_of,
   type_keys,
 }
 import ./reader { Piece, Unwritten, read_frame }
+import ./windows { WindowSize, every_window, expect_no_faults }
 
 with test_tabs, Lettering = Unwritten {}
 
@@ -54,9 +56,8 @@ fn read_words(tab: BrowserTab) -> Words {
 }
 
 // Whatever would keep a player from reading the words, in the window as it is.
-fn find_faults(tab: BrowserTab) -> List<Text> {
+fn find_illegible_words(tab: BrowserTab, words: Words) -> List<Text> {
   var faults = List<Text>()
-  words = read_words(tab)
   canvas = tab.bounding_box(css("canvas"))
   covers = tab.bounding_boxes(css(".chip, .stage button, .practice"))
   parts = [
@@ -101,19 +102,9 @@ fn shorten_frames(tab: BrowserTab) {
   wait(200ms)
 }
 
-fn all_windows() -> List<(Int, Int)> { windows() + [(375, 553)] }
-
-pub fn expect_no_fault_in_any_window(tab: BrowserTab) { expect_no_fault_in(tab, all_windows()) }
-
-fn expect_no_fault_in(tab: BrowserTab, sizes: [(Int, Int)]) {
+fn expect_legible_words(tab: BrowserTab, windows: [WindowSize]) {
   shorten_frames(tab)
-  var faults = List<Text>()
-  for (width, height) in sizes {
-    tab.resize(width, height)
-    faults.append(find_faults(tab).map(fault => "{fault} at {width}×{height}"))
-  }
-
-  expect faults == []
+  expect_no_faults(tab, windows, () => find_illegible_words(tab, read_words(tab)))
 }
 
 test "five chases deep, the words can be read in every window" {
@@ -121,7 +112,7 @@ test "five chases deep, the words can be read in every window" {
   tab = open_phone(320, 480)
   tab.tap("Face the Wizard")
   go_five_deep(tab)
-  expect_no_fault_in_any_window(tab)
+  expect_legible_words(tab, every_window)
   words = read_words(tab)
   expect (words.pile.size, words.offer.size, words.multiplier.size) == (3, 2, 1)
 }
@@ -130,7 +121,25 @@ test "a computer's words can be read in every window too" {
   set_time_limit(10m)
   tab = start("Face the Wizard")
   go_five_deep(tab)
-  expect_no_fault_in_any_window(tab)
+  expect_legible_words(tab, every_window)
+}
+
+// The orders take room from the picture, and the mark of practice lies over it.
+fn expect_a_legible_market(tab: BrowserTab) {
+  tab.click("Market Day")
+  go_five_deep_at_the_blacksmiths(tab)
+  expect text_of(tab, ".practice") == "Practice"
+  expect_legible_words(tab, every_window)
+}
+
+test "so can a market's, on a touch screen" {
+  set_time_limit(10m)
+  expect_a_legible_market(open_phone(320, 480, address: blacksmiths_dragon))
+}
+
+test "so can a market's, on a computer" {
+  set_time_limit(10m)
+  expect_a_legible_market(open_title(address: blacksmiths_dragon))
 }
 
 fn fill_basket() -> BrowserTab {
@@ -152,12 +161,12 @@ fn fill_basket() -> BrowserTab {
 // As one test, these two would be more than the runner can record.
 test "a basket of over 1,000 eggs hides no word in any narrower window" {
   set_time_limit(10m)
-  expect_no_fault_in(fill_basket(), all_windows().filter(((width, _)) => width < 600))
+  expect_legible_words(fill_basket(), every_window.filter(((width, _)) => width < 600))
 }
 
 test "a basket of over 1,000 eggs hides no word in any wider window" {
   set_time_limit(10m)
-  expect_no_fault_in(fill_basket(), all_windows().filter(((width, _)) => width >= 600))
+  expect_legible_words(fill_basket(), every_window.filter(((width, _)) => width >= 600))
 }
 
 test "the pile stays clear of the figures while a resumed word drops into place" {
@@ -172,25 +181,29 @@ test "the pile stays clear of the figures while a resumed word drops into place"
   expect pile[0].box.y >= clock.y + clock.height
 }
 
+// There has to be parchment just beyond the word's first tile and its last.
+fn find_overhang(tab: BrowserTab, tiles: [Piece]) -> List<Text> {
+  (first, last) = (tiles[0].box, tiles[tiles.size - 1].box)
+  (left, right) = (first.x + first.width / 2.0, last.x + last.width / 2.0)
+  reach = 0.7 * (right - left) / F64(tiles.size - 1)
+  is_on_parchment = [left - reach, right + reach].all(x => {
+    color = tab.color_at(css("canvas"), x, first.y + first.height / 2.0)
+    (color.r, color.g, color.b) == (0xff, 0xf6, 0xdf)
+  })
+
+  if is_on_parchment { [] } else { ["the word overhangs the banner"] }
+}
+
 test "the longest word fits on the banner in every window" {
   set_time_limit(10m)
   tab = open_phone(320, 480)
   tab.tap("Face the Dragon")
   start_over_until(tab, "unconquerableness")
   wait(3s)
-  expect_no_fault_in_any_window(tab)
-  for (width, height) in all_windows() {
-    tab.resize(width, height)
-    tiles = read_words(tab).tiles
-    expect tiles.map(tile => tile.text).join("") == "unconquerableness"
-
-    // There's parchment just beyond the first tile and the last.
-    (first, last) = (tiles[0].box, tiles[16].box)
-    (left, right) = (first.x + first.width / 2.0, last.x + last.width / 2.0)
-    reach = 0.7 * (right - left) / 16.0
-    for x in [left - reach, right + reach] {
-      color = tab.color_at(css("canvas"), x, first.y + first.height / 2.0)
-      expect (width, height, color.r, color.g, color.b) == (width, height, 0xff, 0xf6, 0xdf)
-    }
-  }
+  shorten_frames(tab)
+  expect_no_faults(tab, every_window, () => {
+    words = read_words(tab)
+    expect words.tiles.map(tile => tile.text).join("") == "unconquerableness"
+    find_illegible_words(tab, words) + find_overhang(tab, words.tiles)
+  })
 }

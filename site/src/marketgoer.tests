@@ -46,6 +46,18 @@ pub fn win_nested(tab: BrowserTab, depth: Int) -> Int {
   eggs
 }
 
+// The blacksmith has the longest name, and so the longest order.
+pub const blacksmiths_dragon = "/?market=2027-04-14"
+
+pub fn go_five_deep_at_the_blacksmiths(tab: BrowserTab) {
+  type_steadily(tab, "inde eggp pe ei i itine")
+
+  // This is time for the latest hens to come wholly into sight.
+  wait(2s)
+  expect tab.count(css(".suspended li")) == 5
+  expect text_of(tab, ".in-reach[aria-description]") == "elderberry"
+}
+
 // Saves a win, as another tab would.
 pub fn store_win(tab: BrowserTab, date: Str, rosettes: Int, eggs: Int) {
   text = "\{\"date\": \"{date}\", \"rosettes\": {rosettes}, \"eggs\": {eggs}}"

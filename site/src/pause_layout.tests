@@ -1,18 +1,16 @@
 // However long the day so far is, it can all be read, and leaves the rest of the pause in view.
 import test_tabs { BrowserTab, becomes_true, css, wait }
-import ./layout { fits, windows }
+import ./faults { find_broken_pieces, find_misfits, shows_whole }
 import ./marketgoer { clock_at, open_title }
 import ./player { active_word, approach_chicken, chase_next, open_phone, start, text_of, type_keys }
-import ./recital { find_broken_pieces }
+import ./windows { every_window, expect_no_faults, smallest_windows }
 
 with test_tabs, Clock = clock_at("2027-01-10T12:00:00Z")
 
 const first_piece = ".so-far span:first-child"
 const last_piece = ".so-far span:last-child"
 
-fn shows(tab: BrowserTab, piece: Str) -> Bool {
-  fits(tab.bounding_box(css(piece)), tab.bounding_box(css(".so-far")))
-}
+fn shows(tab: BrowserTab, piece: Str) -> Bool { shows_whole(tab, piece, ".so-far") }
 
 // Pauses with a hen in reach, whom a stray Space would chase.
 fn pause_after(tab: BrowserTab, chases: Int) {
@@ -24,35 +22,15 @@ fn pause_after(tab: BrowserTab, chases: Int) {
   wait(1s)
 }
 
-// A row is 1.35 times as high as its type.
-fn find_faults(tab: BrowserTab, others: Int) -> List<Text> {
-  (pause, line) = (tab.bounding_box(css("dialog")), tab.bounding_box(css(".so-far")))
-  row = tab.bounding_box(css(last_piece)).height
-  parts = tab.bounding_boxes(css("dialog :is(h2, .so-far, .practice, li, button)"))
-  expect parts.size == 5 + others
-
-  var faults = List<Text>()
-  if not fits(pause, tab.bounding_box(css("main"))) { faults.push("the pause is cut off") }
-  if not shows(tab, last_piece) { faults.push("the dash is out of view") }
+// `others` counts the orders, and the mark of practice. A row is 1.35 times as high as its type.
+fn find_pause_faults(tab: BrowserTab, others: Int) -> List<Text> {
+  parts = "dialog :is(h2, .so-far, .practice, li, button)"
+  expect tab.bounding_boxes(css(parts)).size == 5 + others
+  var faults = find_misfits(tab, [("dialog", "main"), (parts, "dialog"), (last_piece, ".so-far")])
+  (line, row) = (tab.bounding_box(css(".so-far")), tab.bounding_box(css(last_piece)).height)
   if row < 11.0 * 1.35 { faults.push("the type is too small") }
   if line.height < 2.0 * row + 4.0 { faults.push("there's no room for two rows in the border") }
-  for at, part in parts {
-    if not fits(part, pause) { faults.push("part {at} is cut off") }
-    if parts[..at].any(other => other.overlaps(part)) { faults.push("part {at} overlaps") }
-  }
-
   faults
-}
-
-// `others` counts the orders, and the mark of practice. The extra windows are at the style's steps.
-fn expect_no_fault_in_any_window(tab: BrowserTab, others: Int) {
-  var faults = List<Text>()
-  for (width, height) in windows() + [(400, 480), (568, 340), (568, 400), (1280, 720)] {
-    tab.resize(width, height)
-    for fault in find_faults(tab, others) { faults.push("{fault} at {width}×{height}") }
-  }
-
-  expect faults == []
 }
 
 // Drags the line down until its start shows.
@@ -69,10 +47,10 @@ fn swipe_back(tab: BrowserTab) {
 }
 
 fn expect_twenty_chases_to_be_read(others: Int) {
-  for (width, height) in [(320, 480), (568, 260)] {
+  for (width, height) in smallest_windows {
     tab = open_phone(width, height, address: "/?market=2027-01-10")
     pause_after(tab, 20)
-    expect find_faults(tab, others) == []
+    expect find_pause_faults(tab, others) == []
     swipe_back(tab)
     expect text_of(tab, first_piece) == "pra"
     tab.close()
@@ -95,9 +73,8 @@ test "a long line fits every window, breaks only beside a bracket, and scrolls b
   set_time_limit(10m)
   tab = open_phone(320, 480, address: "/?market=2027-04-14")
   pause_after(tab, 45)
-  expect_no_fault_in_any_window(tab, 4)
-  expect find_broken_pieces(tab) == []
-  for (width, height) in [(320, 480), (568, 260)] {
+  expect_no_faults(tab, every_window, () => find_pause_faults(tab, 4) + find_broken_pieces(tab))
+  for (width, height) in smallest_windows {
     tab.resize(width, height)
     tab.tap("Carry on")
     tab.tap("Pause")
@@ -114,7 +91,7 @@ test "a line of one letter has room for two rows too" {
   type_keys(tab, active_word(tab)[..1])
   tab.press("escape")
   wait(1s)
-  expect_no_fault_in_any_window(tab, 0)
+  expect_no_faults(tab, every_window, () => find_pause_faults(tab, 0))
 }
 
 test "Space or Enter carries on at once, or Tab reaches the line for the arrows and Escape" {

@@ -1,5 +1,4 @@
 import test_tabs { BrowserTab, css, wait }
-import ./layout { windows }
 import ./marketgoer { open_title, win_nested }
 import ./player { active_word, chase_next, start, text_of, type_keys }
 
@@ -296,43 +295,4 @@ test "an Enter that shows the whole ballad doesn't lose it, even if it's held or
   tab.key_up("enter")
   expect_keys_to_do_nothing(tab, "enter space")
   expect tab.count(css(".verse")) == 5
-}
-
-// The pieces of the one-breath line that are cut in two, at this size or in any other window.
-pub fn find_broken_pieces(tab: BrowserTab) -> List<Text> {
-  var broken = List<Text>()
-  pieces = tab.texts(css(".utterance span"))
-  for (width, height) in [(1280, 720)] + windows() {
-    tab.resize(width, height)
-    line = tab.bounding_box(css(".utterance"))
-    boxes = tab.bounding_boxes(css(".utterance span"))
-    for at, box in boxes {
-      if box.height > 1.5 * boxes[0].height or box.x + box.width > line.x + line.width + 0.5 {
-        broken.push("{pieces[at]} at {width}×{height}")
-      }
-    }
-  }
-
-  broken
-}
-
-test "the one-breath line breaks only beside a bracket, in every window" {
-  set_time_limit(5m)
-  tab = start("Face the Wizard")
-  _ = win_nested(tab, 9)
-  expect find_broken_pieces(tab) == []
-
-  // It does take several lines.
-  tab.resize(1280, 720)
-  boxes = tab.bounding_boxes(css(".utterance span"))
-  expect boxes[boxes.size - 1].y > boxes[0].y + boxes[0].height / 2.0
-}
-
-test "the dash of a lost day stays with its word" {
-  set_time_limit(5m)
-  tab = start()
-  for _ in 0..12 { _ = chase_next(tab, patience: 200ms) }
-  type_keys(tab, active_word(tab)[..3])
-  wait(64s)
-  expect text_of(tab, ".utterance").ends_with("—") and find_broken_pieces(tab) == []
 }

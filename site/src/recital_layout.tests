@@ -1,16 +1,17 @@
-// However long the day was, the couplet that's being sung can be read.
+// However long the day was, the couplet that's being sung and the one-breath line can be read.
 import test_tabs { BrowserTab, css, wait }
-import ./layout { fits, windows }
+import ./faults { find_broken_pieces, find_misfits, fits }
 import ./marketgoer { open_title, win_nested }
-import ./player { chase_next, text_of, type_keys }
+import ./player { active_word, chase_next, start, text_of, type_keys }
+import ./windows {
+  beside_the_ballads_steps, every_window, expect_no_faults, smallest_windows, wide_short_windows,
+}
 
 with test_tabs
 
-const short_windows: List<(Int, Int)> = [
-  (1920, 650), (1920, 601), (1600, 601), (1536, 601), (2560, 700),
-]
-
-const other_windows: List<(Int, Int)> = [(1280, 720), (320, 480), (568, 260)]
+// A whole ballad is too long to be sung in every window, so it's sung in these.
+const roomy_windows = wide_short_windows + [(1280, 720)]
+const singing_windows = roomy_windows + smallest_windows
 
 // Frames are painted in this window, since the wide ones are slow.
 fn rest(tab: BrowserTab, time: Duration) {
@@ -32,20 +33,22 @@ fn win_market(chases: Int) -> BrowserTab {
   tab
 }
 
-// The windows in which the latest couplet is cut off or covered.
-fn find_hiding_windows(tab: BrowserTab, sizes: [(Int, Int)]) -> List<(Int, Int)> {
-  sizes.filter(((width, height)) => {
-    tab.resize(width, height)
-    couplet = tab.bounding_box(css(".verse:last-of-type"))
-    covers = tab.bounding_boxes(css(".utterance, header, footer, button"))
-    not fits(couplet, tab.bounding_box(css(".scroll"))) or covers.any(box => box.overlaps(couplet))
-  })
+// What keeps the latest couplet from being read.
+fn find_couplet_faults(tab: BrowserTab) -> List<Text> {
+  var faults = find_misfits(tab, [(".verse:last-of-type", ".scroll")])
+  couplet = tab.bounding_box(css(".verse:last-of-type"))
+  covers = tab.bounding_boxes(css(".utterance, header, footer, button"))
+  if covers.any(box => box.overlaps(couplet)) { faults.push("the couplet is covered") }
+  faults
 }
 
 fn expect_each_couplet_to_show(tab: BrowserTab) {
   loop {
     sung = tab.count(css(".verse"))
-    expect (sung, find_hiding_windows(tab, short_windows + other_windows)) == (sung, [])
+    expect_no_faults(tab, singing_windows, () => {
+      find_couplet_faults(tab).map(fault => "after {sung} couplets, {fault}")
+    })
+
     if tab.count(css(".link")) == 0 { return }
     rest(tab, 2600ms)
   }
@@ -66,28 +69,19 @@ test "so is the last after “Show the whole ballad”, and scrolling back reach
   for chases in [12, 29] {
     tab = win_market(chases)
     tab.click("Show the whole ballad")
-    expect find_hiding_windows(tab, short_windows + other_windows) == []
-    for (width, height) in short_windows + other_windows {
-      tab.resize(width, height)
+    expect_no_faults(tab, singing_windows, () => find_couplet_faults(tab))
+    expect_no_faults(tab, singing_windows, () => {
       tab.scroll_by(css(".scroll"), 0.0, -100_000.0)
-      expect fits(
-        tab.bounding_box(css(".utterance span", text: "pra")),
-        tab.bounding_box(css(".scroll")),
-      )
-    }
+      first_piece = tab.bounding_box(css(".utterance span", text: "pra"))
+      if fits(first_piece, tab.bounding_box(css(".scroll"))) {
+        []
+      } else {
+        ["“pra” is out of view"]
+      }
+    })
 
     tab.close()
   }
-}
-
-// The extra windows are on either side of the style's steps.
-fn every_window() -> List<(Int, Int)> {
-  var sizes = windows() + other_windows
-  for width in [568, 700, 800, 1280, 1920, 2560] {
-    for height in [479, 480, 600, 601, 740] { sizes.push((width, height)) }
-  }
-
-  sizes
 }
 
 test "the couplet that names all 29 hens is whole and uncovered in every window" {
@@ -95,7 +89,7 @@ test "the couplet that names all 29 hens is whole and uncovered in every window"
   tab = win_market(29)
   wait(30 * 2600ms)
   expect text_of(tab, ".verse:last-of-type").bytes.count(letter => letter == ',') >= 28
-  expect find_hiding_windows(tab, every_window()) == []
+  expect_no_faults(tab, every_window + beside_the_ballads_steps, () => find_couplet_faults(tab))
 }
 
 test "so is the one that names the 46 words of a lost day, and the verdict keeps its heading" {
@@ -106,23 +100,16 @@ test "so is the one that names the 46 words of a lost day, and the verdict keeps
   wait(3250ms)
   tab.click("Show the whole ballad")
   expect text_of(tab, ".verse:last-of-type").split_text("“").list().size == 47
-  expect find_hiding_windows(tab, every_window()) == []
-  for (width, height) in every_window() {
-    tab.resize(width, height)
-    has_heading = fits(tab.bounding_box(css("h1")), tab.bounding_box(css("header")))
-    has_buttons = fits(tab.bounding_box(css("footer")), tab.bounding_box(css(".recital")))
-    expect (width, height, has_heading, has_buttons) == (width, height, true, true)
-  }
+  expect_no_faults(tab, every_window + beside_the_ballads_steps, () => {
+    find_couplet_faults(tab) + find_misfits(tab, [("h1", "header"), ("footer", ".recital")])
+  })
 }
 
 test "where there's room, the line stays in sight while the verses go by" {
   set_time_limit(5m)
   tab = win_market(12)
   tab.click("Show the whole ballad")
-  for (width, height) in short_windows + [(1280, 720)] {
-    tab.resize(width, height)
-    expect fits(tab.bounding_box(css(".utterance")), tab.bounding_box(css(".scroll")))
-  }
+  expect_no_faults(tab, roomy_windows, () => find_misfits(tab, [(".utterance", ".scroll")]))
 }
 
 // How far down the scrolling box the third couplet is.
@@ -145,4 +132,26 @@ test "reading back keeps its place while new couplets come, however long they ar
 
     tab.close()
   }
+}
+
+test "the one-breath line breaks only beside a bracket, in every window" {
+  set_time_limit(5m)
+  tab = start("Face the Wizard")
+  _ = win_nested(tab, 9)
+  expect_no_faults(tab, every_window, () => find_broken_pieces(tab))
+
+  // It does take several lines.
+  tab.resize(1280, 720)
+  boxes = tab.bounding_boxes(css(".utterance span"))
+  expect boxes[boxes.size - 1].y > boxes[0].y + boxes[0].height / 2.0
+}
+
+test "the dash of a lost day stays with its word" {
+  set_time_limit(5m)
+  tab = start()
+  for _ in 0..12 { _ = chase_next(tab, patience: 200ms) }
+  type_keys(tab, active_word(tab)[..3])
+  wait(64s)
+  expect text_of(tab, ".utterance").ends_with("—")
+  expect_no_faults(tab, every_window, () => find_broken_pieces(tab))
 }

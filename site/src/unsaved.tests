@@ -1,7 +1,8 @@
 import test_tabs { BrowserTab, css, wait }
-import ./market_layout { expect_clear_in_every_window }
+import ./faults { expect_to_fit_every_window }
 import ./marketgoer { clock_at, store_win, win_nested }
 import ./player { active_word, open_phone, text_of, type_keys }
+import ./windows { smallest_windows }
 
 with test_tabs, Clock = clock_at("2027-01-09T12:00:00Z")
 
@@ -27,7 +28,7 @@ fn expect_every_key_to_be_clear(tab: BrowserTab) {
 
 test "a Mute that can't be saved covers no key, and the pause tells of it" {
   set_time_limit(5m)
-  for (width, height) in [(320, 480), (390, 760), (568, 260)] {
+  for (width, height) in smallest_windows + [(390, 760)] {
     tab = open_full_phone(width, height)
     tab.tap("Face the Troll")
     tab.tap("Mute")
@@ -117,7 +118,7 @@ fn fail_to_save_best_and_mute() -> BrowserTab {
 }
 
 fn expect_a_clear_ballad(tab: BrowserTab) {
-  expect_clear_in_every_window(tab, [
+  expect_to_fit_every_window(tab, [
     ("[role=alert], .mute, footer button, .tally li, .standing, .scroll", "main"),
     ("[role=alert], h1, .orders li, footer button", ".recital"),
     (".verse:last-of-type, .link", ".scroll"),
@@ -126,14 +127,14 @@ fn expect_a_clear_ballad(tab: BrowserTab) {
 
 fn expect_a_clear_pause(tab: BrowserTab) {
   wait(250ms)
-  expect_clear_in_every_window(tab, [
+  expect_to_fit_every_window(tab, [
     ("dialog", "main"),
     ("[role=alert], dialog :is(h2, h2 + p, .so-far, .practice, li, button)", "dialog"),
   ])
 }
 
 fn expect_a_clear_title(tab: BrowserTab) {
-  expect_clear_in_every_window(tab, [
+  expect_to_fit_every_window(tab, [
     ("[role=alert], .stage, nav button", "main"),
     (".how", ".stage"),
   ])
