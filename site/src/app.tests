@@ -1,5 +1,5 @@
 import test_tabs { BrowserTab, css, wait }
-import ./player { active_word, chase_next, start, text_of, type_keys }
+import ./player { active_word, chase_next, start, text_of, type_keys, wait_out_dusk }
 
 with test_tabs
 
@@ -97,7 +97,7 @@ test "a wrong letter can bring the sunset, and the bard" {
   expect tab.count(css(".late")) == 1
   type_keys(tab, "zzzzz")
   expect text_of(tab, ".daylight") == "0 s"
-  wait(4s)
+  wait_out_dusk()
   expect text_of(tab, "h1") == "The sun set first"
 }
 
@@ -133,7 +133,7 @@ fn expect_repeat_to_do_nothing(key: Str, interruption: Interruption) {
       tab.hide()
       tab.show()
     }
-    :ballad => wait(4s)
+    :ballad => wait_out_dusk()
   }
 
   before = tab.screen()

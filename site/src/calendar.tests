@@ -1,6 +1,6 @@
 import test_tabs { BrowserTab, css, wait }
-import ./marketgoer { clock_at, open_title }
-import ./player { active_word, chase_next, text_of, type_keys }
+import ./marketgoer { clock_at, start_market }
+import ./player { active_word, chase_next, open_title, text_of, type_keys, wait_out_dusk }
 
 with test_tabs
 
@@ -56,15 +56,14 @@ fn watch_play(tab: BrowserTab) -> List<Text> {
 test "the same play meets the same hens in any browser, at any frame rate, and on any try"
     with Clock = clock_at("2027-01-09T12:00:00Z") {
   set_time_limit(5m)
-  first = open_title()
-  first.click("Market Day")
+  first = start_market()
   seen = watch_play(first)
   first.close()
 
   second = open_title(browser: "other")
   second.click("Face the Troll")
   type_keys(second, active_word(second))
-  wait(4s)
+  wait_out_dusk()
   second.click("Quests")
   second.set_frame_rate(23)
   wait(77ms)
@@ -83,8 +82,7 @@ test "the same play meets the same hens in any browser, at any frame rate, and o
 
 test "a late frame takes only a quarter of a second at the market too"
     with Clock = clock_at("2027-01-09T12:00:00Z") {
-  tab = open_title()
-  tab.click("Market Day")
+  tab = start_market()
   type_keys(tab, "u")
   tab.set_frame_rate(1)
   wait(18s)

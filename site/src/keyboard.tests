@@ -1,5 +1,7 @@
 import test_tabs { BrowserTab, css, role, wait }
-import ./player { active_word, open_phone, start, start_over_until, text_of, type_keys }
+import ./player {
+  active_word, open_phone, start, start_over_until, text_of, type_keys, wait_out_dusk,
+}
 
 with test_tabs
 
@@ -57,7 +59,7 @@ test "tapping out “unconquerable” wins its day with 13 eggs, and no stumble"
   start_over_until(tab, "unconquerable")
   tap_keys(tab, "unconquerable")
   expect text_of(tab, ".chip") == "13 eggs | 75 s"
-  wait(4s)
+  wait_out_dusk()
   expect text_of(tab, "h1") == "The Wizard is vanquished"
   tab.tap("Show the whole ballad")
   expect text_of(tab, ".verse").contains("And never a letter was out of its place")

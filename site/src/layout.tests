@@ -1,7 +1,7 @@
 // What a player has to read or press has to fit in the window.
 import test_tabs { BrowserTab, css, wait }
 import ./faults { expect_to_fit_every_window, fits, shows_whole }
-import ./player { active_word, chase_next, open_phone, type_keys }
+import ./player { active_word, chase_next, couplet_gap, open_phone, type_keys, wait_out_dusk }
 import ./windows { every_window, expect_no_faults }
 
 with test_tabs
@@ -12,7 +12,8 @@ fn reach_ballad(tab: BrowserTab) {
   tab.tap("Face the Dragon")
   heroic = chase_next(tab)
   type_keys(tab, active_word(tab) + heroic.rest)
-  wait(6s)
+  wait_out_dusk()
+  wait(couplet_gap)
   expect tab.count(css(".verse")) == 2
 }
 

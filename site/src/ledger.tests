@@ -1,8 +1,10 @@
 import test_tabs { BrowserTab, css, wait }
 import ./marketgoer {
-  clock_at, open_title, orders_shown, stall, store_win, type_steadily, win_nested, winning_keys,
+  clock_at, orders_shown, stall, start_market, store_win, type_steadily, winning_keys,
 }
-import ./player { active_word, chase_next, text_of, type_keys }
+import ./player {
+  active_word, chase_next, open_title, text_of, type_keys, wait_out_dusk, win_nested,
+}
 
 // This date's orders are ×4, the baker's hens and five words.
 with test_tabs, Clock = clock_at("2027-07-01T12:00:00Z")
@@ -53,12 +55,11 @@ test "the title gives a date's most rosettes, and then its most eggs" {
 
 test "a day that's lost with all three orders filled earns nothing, and saves nothing" {
   set_time_limit(5m)
-  tab = open_title()
-  tab.click("Market Day")
+  tab = start_market()
   keys = winning_keys("2027-07-01")
   type_steadily(tab, keys[..keys.size - 1])
   while tab.count(css(".coach")) == 1 { type_keys(tab, "z") }
-  wait(3250ms)
+  wait_out_dusk()
   expect tab.count(css(".filled")) == 3 and tab.count(css(".rosettes")) == 0
   expect text_of(tab, "h1, .standing")
     == "The sun set first | Market Day 2027-07-01. Only a win earns rosettes."
@@ -106,8 +107,7 @@ test "the streak goes on with a rosette, and ends with a day that has none"
 test "a try counts for the date that it started on, and the next is practice"
     with Clock = clock_at("2027-07-01T23:59:57Z") {
   set_time_limit(5m)
-  tab = open_title()
-  tab.click("Market Day")
+  tab = start_market()
   wait(4s)
   expect tab.count(css(".practice")) == 0
   eggs = win_nested(tab, 3)
@@ -120,7 +120,7 @@ test "a try counts for the date that it started on, and the next is practice"
   tab.click("Start over")
   type_steadily(tab, winning_keys("2027-07-01"))
   expect text_of(tab, ".practice") == "Practice"
-  wait(3250ms)
+  wait_out_dusk()
   expect rosettes_won(tab) == "3 of 3 rosettes"
   expect text_of(tab, ".standing") == "Market Day 2027-07-01. Practice, so nothing is saved."
 
@@ -135,8 +135,7 @@ test "a try counts for the date that it started on, and the next is practice"
 
 test "a market is still sung when there's no room to save it" {
   set_time_limit(2m)
-  tab = open_title()
-  tab.click("Market Day")
+  tab = start_market()
   tab.set_storage_full(true)
   _ = win_nested(tab, 0)
   expect text_of(tab, "h1, .basket") == "The Troll is vanquished | 13 eggs"

@@ -4,10 +4,10 @@ import ./art/banner { banner_y }
 import ./art/lettering { Lettering }
 import ./art/stage { Stage }
 import ./faults { fits }
-import ./marketgoer { blacksmiths_dragon, go_five_deep_at_the_blacksmiths, open_title }
+import ./marketgoer { blacksmiths_dragon, go_five_deep_at_the_blacksmiths }
 import ./player {
-  active_word, approach_chicken, chase_next, open_phone, start, start_over_until, text_of,
-  type_keys,
+  active_word, approach_chicken, chase_next, open_phone, open_title, start, start_over_until,
+  text_of, type_keys,
 }
 import ./reader { Piece, Unwritten, read_frame }
 import ./windows { WindowSize, every_window, expect_no_faults }

@@ -1,7 +1,7 @@
 // A market's ballad is copied with a link, and the link leads back to that market.
 import test_tabs { BrowserTab, css, role, wait }
-import ./marketgoer { clock_at, open_title, orders_shown, stall, type_steadily, win_nested }
-import ./player { active_word, text_of }
+import ./marketgoer { clock_at, orders_shown, stall, start_market, type_steadily }
+import ./player { active_word, open_title, text_of, wait_out_dusk, win_nested }
 
 with test_tabs, Clock = clock_at("2027-01-09T12:00:00Z")
 
@@ -84,11 +84,10 @@ test "at midnight a link to today moves on, one to tomorrow counts, and any othe
 test "the first game in README.md runs as it's shown, after one to five seconds" {
   set_time_limit(3m)
   for seconds in 1..=5 {
-    tab = open_title(address: "/?market=2027-01-10")
-    tab.click("Market Day")
+    tab = start_market(address: "/?market=2027-01-10")
     wait(1s * seconds)
     type_steadily(tab, "pra accordioniseworthy")
-    wait(3200ms)
+    wait_out_dusk()
     expect text_of(tab, ".utterance") == "pra(accordion)iseworthy!"
     expect text_of(tab, ".tally li") == "30 eggs | 1 hen caught | Deepest catch ×2"
     expect text_of(tab, ".orders b") == "0 of 1 | 0 of 3 | 1 of 6"

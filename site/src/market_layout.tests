@@ -2,10 +2,10 @@
 import test_tabs { BrowserTab, css, wait }
 import ./faults { expect_to_fit_every_window, find_misfits }
 import ./marketgoer {
-  blacksmiths_dragon, clock_at, go_five_deep_at_the_blacksmiths, open_title, store_win,
-  type_steadily, win_nested, winning_keys,
+  blacksmiths_dragon, clock_at, go_five_deep_at_the_blacksmiths, store_win, type_steadily,
+  winning_keys,
 }
-import ./player { open_phone, text_of }
+import ./player { couplet_gap, open_phone, open_title, text_of, wait_out_dusk, win_nested }
 import ./rules/market { markets_between }
 import ./windows { expect_no_faults, smallest_windows }
 
@@ -78,7 +78,8 @@ test "a market's verdict, its orders and the couplet that's being sung fit every
   tab.tap("Market Day")
   type_steadily(tab, winning_keys("2027-10-19"))
   expect_to_fit_every_window(tab, [(".stage, .orders li", "main")])
-  wait(6s)
+  wait_out_dusk()
+  wait(couplet_gap)
   expect tab.count(css(".filled")) == 3 and tab.count(css(".verse")) == 2
   expect_to_fit_every_window(tab, [
     (".recital", "main"),
@@ -89,7 +90,7 @@ test "a market's verdict, its orders and the couplet that's being sung fit every
   // The rest are sung in the two smallest windows.
   tab.set_frame_rate(1)
   while tab.count(css(".link")) == 1 {
-    wait(2600ms)
+    wait(couplet_gap)
     expect_no_faults(tab, smallest_windows, () => {
       find_misfits(tab, [(".verse:last-of-type", ".scroll")])
     })

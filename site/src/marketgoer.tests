@@ -1,8 +1,8 @@
 // What the page's tests do at the market.
 import clock { FakeClock }
-import test_tabs { BrowserTab, css, open_blank_tab, wait }
+import test_tabs { BrowserTab, css, wait }
 import time
-import ./player { active_word, chase_next, text_of, type_keys }
+import ./player { open_title, text_of }
 import ./rules/market { market_on }
 import ./rules/typist { ms_a_key, play_market }
 
@@ -11,12 +11,10 @@ pub fn clock_at(moment: Str) -> FakeClock {
   FakeClock { ms: time.parse(moment)?.ms() else panic("there's no such moment") }
 }
 
-pub fn open_title(address: Str = "/", browser: Str = "tab", zone: Str = "UTC") -> BrowserTab {
-  tab = open_blank_tab(browser: browser)
-  tab.set_time_zone(zone)
-  tab.resize(640, 400)
-  tab.visit(address)
-  tab.set_frame_rate(4)
+pub fn start_market(address: Str = "/", is_calm: Bool = false) -> BrowserTab {
+  tab = open_title(address: address)
+  if is_calm { tab.set_reduced_motion(true) }
+  tab.click("Market Day")
   tab
 }
 
@@ -32,19 +30,6 @@ pub fn type_steadily(tab: BrowserTab, keys: Str) {
 }
 
 pub fn orders_shown(tab: BrowserTab, place: Str) -> Text { text_of(tab, "{place} .orders li") }
-
-// Wins with `depth` hens, each inside the last, and waits for the ballad. Returns the eggs.
-pub fn win_nested(tab: BrowserTab, depth: Int) -> Int {
-  var owed = "", eggs = active_word(tab).size
-  for level in 1..=depth {
-    owed = chase_next(tab, patience: 250ms).rest + owed
-    eggs += (level + 1) * active_word(tab).size
-  }
-
-  type_keys(tab, active_word(tab) + owed)
-  wait(3250ms)
-  eggs
-}
 
 // The blacksmith has the longest name, and so the longest order.
 pub const blacksmiths_dragon = "/?market=2027-04-14"

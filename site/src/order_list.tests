@@ -1,19 +1,13 @@
 import test_tabs { BrowserTab, css, wait }
 import ./art/meadow { runner_place }
 import ./art/stage { Stage }
-import ./marketgoer { clock_at, open_title, orders_shown, type_steadily, winning_keys }
+import ./marketgoer { clock_at, orders_shown, start_market, type_steadily, winning_keys }
 import ./player { active_word, approach_chicken, chase_next, start, text_of, type_keys }
 import ./rules/errands { Word }
 import ./rules/villagers { owner_of }
 
 // This date's orders are ×4, the baker's hens and five words.
 with test_tabs, Clock = clock_at("2027-07-01T12:00:00Z")
-
-fn start_market() -> BrowserTab {
-  tab = open_title()
-  tab.click("Market Day")
-  tab
-}
 
 fn is_bakers(word: Str) -> Bool {
   owner_of(Word.of(word) else panic("that's not a word")) == :baker

@@ -1,6 +1,8 @@
 import test_tabs { BrowserTab, becomes_true, css, wait }
-import ./marketgoer { clock_at, open_title, orders_shown, type_steadily }
-import ./player { active_word, approach_chicken, chase_next, start, text_of, type_keys }
+import ./marketgoer { clock_at, orders_shown, start_market, type_steadily }
+import ./player {
+  active_word, approach_chicken, chase_next, open_title, start, text_of, type_keys, wait_out_dusk,
+}
 import ./rules/market { market_on }
 import ./rules/typist { play_market }
 import ./rules/utterance { in_one_breath }
@@ -37,8 +39,7 @@ test "the Space that ends a pause doesn't also chase, and the next doesn't pause
 
 // Types "pra" at the Wizard's market, which brings "accordion" in reach.
 fn approach_accordion() -> BrowserTab {
-  tab = open_title(address: "/?market=2027-01-10")
-  tab.click("Market Day")
+  tab = start_market(address: "/?market=2027-01-10")
   type_steadily(tab, "pra")
   expect text_of(tab, ".in-reach") == "accordion"
   tab
@@ -148,7 +149,7 @@ test "leaving the tab as the sun goes down pauses nothing, and the bard still co
   type_keys(tab, active_word(tab))
   tab.hide()
   tab.show()
-  wait(4s)
+  wait_out_dusk()
   expect text_of(tab, "h1") == "The Troll is vanquished"
   expect not tab.is_visible("The hens will wait")
 }
@@ -200,7 +201,7 @@ test "the pause shows the day so far as the ballad will, and a minute's reading 
   tab.click("Carry on")
 
   type_keys(tab, heroic.rest)
-  wait(4s)
+  wait_out_dusk()
   expect text_of(tab, ".utterance") == "{opening}{inner}){outer.rest}){heroic.rest}!"
   expect colors_of(tab)[..3] == colors
 }
@@ -277,7 +278,7 @@ test "the pause keeps the Dragon's mist, on a try or in practice, and the ballad
     }
 
     type_keys(tab, "tcrackerdefeatable")
-    wait(4s)
+    wait_out_dusk()
     whole = "un(nu(und(doorknob)erwear)tcracker)defeatable!"
     tab.click("Copy")
     expect text_of(tab, ".utterance") == whole and (tab.copied() else "").lines().has(whole)
@@ -289,8 +290,7 @@ test "a market that's paused again and again ends just as one that never was"
     with Clock = clock_at("2027-01-10T12:00:00Z") {
   set_time_limit(5m)
   (unpaused, keys) = play_market(market_on("2027-01-10"), 4)
-  tab = open_title()
-  tab.click("Market Day")
+  tab = start_market()
   for at in 0..keys.size {
     type_steadily(tab, keys[at..at + 1])
     if at % 10 != 0 or at == keys.size - 1 { continue }
@@ -301,6 +301,6 @@ test "a market that's paused again and again ends just as one that never was"
   }
 
   expect text_of(tab, ".chip") == "{unpaused.eggs} eggs | {unpaused.ms_left.ceil_div(1000)} s"
-  wait(4s)
+  wait_out_dusk()
   expect text_of(tab, ".utterance") == in_one_breath(unpaused) and tab.count(css(".filled")) == 3
 }

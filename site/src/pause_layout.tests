@@ -1,8 +1,10 @@
 // However long the day so far is, it can all be read, and leaves the rest of the pause in view.
 import test_tabs { BrowserTab, becomes_true, css, wait }
 import ./faults { find_broken_pieces, find_misfits, shows_whole }
-import ./marketgoer { clock_at, open_title }
-import ./player { active_word, approach_chicken, chase_next, open_phone, start, text_of, type_keys }
+import ./marketgoer { clock_at }
+import ./player {
+  active_word, approach_chicken, chase_next, open_phone, open_title, start, text_of, type_keys,
+}
 import ./windows { every_window, expect_no_faults, smallest_windows }
 
 with test_tabs, Clock = clock_at("2027-01-10T12:00:00Z")

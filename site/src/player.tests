@@ -1,6 +1,19 @@
 // What the page's tests do as a player, and what they read from the page.
 import test_tabs { BrowserTab, css, open_blank_tab, open_tab, wait }
 
+// The ballad comes after three seconds of dusk, and then has a new couplet this often.
+const dusk_time = 3s
+pub const couplet_gap = 2600ms
+
+pub fn open_title(address: Str = "/", browser: Str = "tab", zone: Str = "UTC") -> BrowserTab {
+  tab = open_blank_tab(browser: browser)
+  tab.set_time_zone(zone)
+  tab.resize(640, 400)
+  tab.visit(address)
+  tab.set_frame_rate(4)
+  tab
+}
+
 pub fn start(quest: Str = "Face the Troll") -> BrowserTab {
   tab = open_tab("/")
 
@@ -62,3 +75,19 @@ pub fn chase_next(tab: BrowserTab, patience: Duration = 3s) -> Broken {
 
 // How a word looks when it's been resumed.
 pub fn Broken.hidden(self) -> Text { @typed.upper_ascii() + "_".repeat(@rest.size) }
+
+// Waits from the end of a day until just after its ballad has come.
+pub fn wait_out_dusk() { wait(dusk_time + 200ms) }
+
+// Wins with `depth` hens, each inside the last, and waits for the ballad. Returns the eggs.
+pub fn win_nested(tab: BrowserTab, depth: Int) -> Int {
+  var owed = "", eggs = active_word(tab).size
+  for level in 1..=depth {
+    owed = chase_next(tab, patience: 250ms).rest + owed
+    eggs += (level + 1) * active_word(tab).size
+  }
+
+  type_keys(tab, active_word(tab) + owed)
+  wait_out_dusk()
+  eggs
+}

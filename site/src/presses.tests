@@ -1,8 +1,9 @@
 // Quick typists overlap their keys, and anyone may hold one down.
-import test_tabs { BrowserTab, css, wait }
+import test_tabs { BrowserTab, css }
 import ./game { Screen }
-import ./marketgoer { open_title }
-import ./player { active_word, approach_chicken, start, text_of, type_keys }
+import ./player {
+  active_word, approach_chicken, open_title, start, text_of, type_keys, wait_out_dusk,
+}
 
 with test_tabs
 
@@ -66,7 +67,7 @@ fn reach(screen: Screen) -> BrowserTab {
   word = active_word(tab)
   type_keys(tab, if screen is :dusk | :recital { word } else { word[..1] })
   if screen == :paused { tab.press("escape") }
-  if screen == :recital { wait(3200ms) }
+  if screen == :recital { wait_out_dusk() }
   tab
 }
 
@@ -75,7 +76,7 @@ fn acts_at_most_once(tab: BrowserTab, key: Str, is_dusk: Bool) -> Bool {
   before = tab.screen()
   tab.key_down(key)
   has_acted = tab.screen() != before
-  if is_dusk { wait(3200ms) }
+  if is_dusk { wait_out_dusk() }
   held = tab.screen()
   for _ in 0..2 {
     tab.key_repeat(key)

@@ -1,6 +1,9 @@
 import test_tabs { BrowserTab, css, wait }
-import ./marketgoer { open_title, win_nested }
-import ./player { active_word, chase_next, start, text_of, type_keys }
+import ./marketgoer { start_market }
+import ./player {
+  active_word, chase_next, couplet_gap, open_title, start, text_of, type_keys, wait_out_dusk,
+  win_nested,
+}
 
 with test_tabs
 
@@ -11,7 +14,7 @@ test "a day that's won ends with its figures, and a ballad of its digressions" {
   outer = chase_next(tab)
   inner = active_word(tab)
   type_keys(tab, inner + outer.rest + heroic.rest)
-  wait(4s)
+  wait_out_dusk()
 
   eggs = 3 * inner.size + 2 * (outer.typed + outer.rest).size + (heroic.typed + heroic.rest).size
   said = "{heroic.typed}({outer.typed}({inner}){outer.rest}){heroic.rest}!"
@@ -20,7 +23,9 @@ test "a day that's won ends with its figures, and a ballad of its digressions" {
   expect text_of(tab, ".utterance") == said
 
   expect tab.count(css(".verse")) == 1
-  wait(2s)
+  wait(couplet_gap - 400ms)
+  expect tab.count(css(".verse")) == 1
+  wait(400ms)
   expect tab.count(css(".verse")) == 2
   tab.click("Show the whole ballad")
   wait(6s)
@@ -42,7 +47,7 @@ test "at sunset the fox gets the eggs, and late keys do nothing" {
   wait(61s)
   type_keys(tab, heroic.rest)
   tab.press("space")
-  wait(3s)
+  wait_out_dusk()
   expect text_of(tab, "h1") == "The sun set first"
   expect text_of(tab, ".basket") == "{2 * chicken.size} eggs lost to the fox"
   expect text_of(tab, ".utterance") == "{heroic.typed}({chicken})—"
@@ -53,7 +58,7 @@ test "at sunset the fox gets the eggs, and late keys do nothing" {
 test "Enter plays the same quest again, from scratch" {
   tab = start("Face the Wizard")
   type_keys(tab, active_word(tab))
-  wait(4s)
+  wait_out_dusk()
   expect text_of(tab, ".tally li").ends_with("0 hens caught")
   tab.press("enter")
   expect text_of(tab, ".chip") == "0 eggs | 75 s"
@@ -68,14 +73,14 @@ test "the best basket outlasts a worse day and a reload, and belongs to its own 
   heroic = chase_next(tab)
   chicken = active_word(tab)
   type_keys(tab, chicken + heroic.rest)
-  wait(4s)
+  wait_out_dusk()
   best = 2 * chicken.size + (heroic.typed + heroic.rest).size
   expect text_of(tab, ".standing") == "A new best! The next star takes 200 eggs."
   expect tab.name_of(css(".stars")) == "1 of 3 stars"
 
   tab.click("Play again")
   type_keys(tab, active_word(tab))
-  wait(4s)
+  wait_out_dusk()
   expect text_of(tab, ".standing") == "Your best is {best}. The next star takes 200 eggs."
   tab.reload()
   expect text_of(tab, ".best") == "Not yet won | Best: {best} eggs | Not yet won"
@@ -97,7 +102,7 @@ test "a win is still sung when there's no room to save it" {
   word = active_word(tab)
   tab.set_storage_full(true)
   type_keys(tab, word)
-  wait(4s)
+  wait_out_dusk()
   expect text_of(tab, "h1") == "The Troll is vanquished"
   expect text_of(tab, ".basket") == "{word.size} eggs"
   expect text_of(tab, ".standing") == "A new best! The next star takes 120 eggs."
@@ -108,12 +113,12 @@ test "a long ballad can be left for a new day, whose own ballad starts from the 
   tab = start()
   heroic = chase_next(tab)
   type_keys(tab, active_word(tab) + heroic.rest)
-  wait(4s)
+  wait_out_dusk()
   tab.click("Show the whole ballad")
   expect tab.count(css(".verse")) == 5
   tab.click("Play again")
   type_keys(tab, active_word(tab))
-  wait(4s)
+  wait_out_dusk()
   expect tab.count(css(".verse")) == 1
 }
 
@@ -123,7 +128,7 @@ test "the verdict's stars go by the quest's own goals" {
   var owed = ""
   for _ in 0..4 { owed = chase_next(tab).rest + owed }
   type_keys(tab, active_word(tab) + owed)
-  wait(4s)
+  wait_out_dusk()
 
   // This many eggs would be worth two stars from the Troll.
   eggs = text_of(tab, ".basket").cut(' ').0.to_int() else panic("the basket has no number")
@@ -173,7 +178,7 @@ test "a Space that's been held since dusk doesn't throw the ballad away" {
   tab = start()
   type_keys(tab, active_word(tab))
   tab.key_down("space")
-  wait(4s)
+  wait_out_dusk()
   tab.key_repeat("space")
   tab.key_up("space")
   expect text_of(tab, "h1") == "The Troll is vanquished"
@@ -182,7 +187,8 @@ test "a Space that's been held since dusk doesn't throw the ballad away" {
 test "a Space during the second couplet doesn't throw the ballad away" {
   tab = start()
   type_keys(tab, active_word(tab))
-  wait(8s)
+  wait_out_dusk()
+  wait(4800ms)
   tab.press("space")
   expect text_of(tab, "h1") == "The Troll is vanquished"
 }
@@ -217,7 +223,7 @@ test "however the day ended, no key of the game disturbs the ballad, and Enter p
   set_time_limit(5m)
   for ending in Ending.all {
     tab = play_until_dusk(ending)
-    wait(3200ms)
+    wait_out_dusk()
     expect_keys_to_do_nothing(tab, "space")
     wait(4800ms)
     expect_keys_to_do_nothing(tab, "space e ? escape")
@@ -258,8 +264,7 @@ test "an Enter that's held through the dusk leaves the ballad, and a fresh one p
   lost = play_until_dusk(:lost_at_sunset)
   expect_ballad_to_outlast_enter(lost, "The sun set first", "0 eggs | 75 s")
 
-  market = open_title(address: "/?market=2027-01-09")
-  market.click("Market Day")
+  market = start_market(address: "/?market=2027-01-09")
   type_keys(market, "undefeatable")
   expect_ballad_to_outlast_enter(market, "The Dragon is vanquished", "0 eggs | 90 s")
 }
@@ -276,7 +281,7 @@ fn move_focus(tab: BrowserTab, key: Str, button: Str) {
 test "Space presses a button of the ballad that the player has moved to" {
   set_time_limit(2m)
   tab = play_until_dusk(:won)
-  wait(4s)
+  wait_out_dusk()
   move_focus(tab, "tab", "Copy")
   tab.press("space")
   expect (tab.copied() else "").starts_with("{text_of(tab, ".utterance")}\n\nCome hear")
@@ -288,7 +293,7 @@ test "Space presses a button of the ballad that the player has moved to" {
 test "an Enter that shows the whole ballad doesn't lose it, even if it's held or pressed twice" {
   set_time_limit(2m)
   tab = play_until_dusk(:won)
-  wait(4s)
+  wait_out_dusk()
   tab.focus("Show the whole ballad")
   tab.key_down("enter")
   tab.key_repeat("enter")

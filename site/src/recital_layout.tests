@@ -1,8 +1,10 @@
 // However long the day was, the couplet that's being sung and the one-breath line can be read.
 import test_tabs { BrowserTab, css, wait }
 import ./faults { find_broken_pieces, find_misfits, fits }
-import ./marketgoer { open_title, win_nested }
-import ./player { active_word, chase_next, start, text_of, type_keys }
+import ./marketgoer { start_market }
+import ./player {
+  active_word, chase_next, couplet_gap, start, text_of, type_keys, wait_out_dusk, win_nested,
+}
 import ./windows {
   beside_the_ballads_steps, every_window, expect_no_faults, smallest_windows, wide_short_windows,
 }
@@ -19,15 +21,10 @@ fn rest(tab: BrowserTab, time: Duration) {
   wait(time)
 }
 
-fn start_market() -> BrowserTab {
-  tab = open_title(address: "/?market=2027-01-10")
-  tab.set_reduced_motion(true)
-  tab.click("Market Day")
-  tab
-}
+const wizards_market = "/?market=2027-01-10"
 
 fn win_market(chases: Int) -> BrowserTab {
-  tab = start_market()
+  tab = start_market(address: wizards_market, is_calm: true)
   _ = win_nested(tab, chases)
   tab.set_frame_rate(1)
   tab
@@ -50,7 +47,7 @@ fn expect_each_couplet_to_show(tab: BrowserTab) {
     })
 
     if tab.count(css(".link")) == 0 { return }
-    rest(tab, 2600ms)
+    rest(tab, couplet_gap)
   }
 }
 
@@ -87,17 +84,17 @@ test "so is the last after “Show the whole ballad”, and scrolling back reach
 test "the couplet that names all 29 hens is whole and uncovered in every window" {
   set_time_limit(10m)
   tab = win_market(29)
-  wait(30 * 2600ms)
+  wait(30 * couplet_gap)
   expect text_of(tab, ".verse:last-of-type").bytes.count(letter => letter == ',') >= 28
   expect_no_faults(tab, every_window + beside_the_ballads_steps, () => find_couplet_faults(tab))
 }
 
 test "so is the one that names the 46 words of a lost day, and the verdict keeps its heading" {
   set_time_limit(10m)
-  tab = start_market()
+  tab = start_market(address: wizards_market, is_calm: true)
   for _ in 0..45 { _ = chase_next(tab, patience: 250ms) }
   while tab.count(css(".coach")) == 1 { type_keys(tab, "qz") }
-  wait(3250ms)
+  wait_out_dusk()
   tab.click("Show the whole ballad")
   expect text_of(tab, ".verse:last-of-type").split_text("“").list().size == 47
   expect_no_faults(tab, every_window + beside_the_ballads_steps, () => {
@@ -121,12 +118,12 @@ test "reading back keeps its place while new couplets come, however long they ar
   set_time_limit(10m)
   for (width, height) in [(1920, 601), (320, 480)] {
     tab = win_market(12)
-    wait(11 * 2600ms)
+    wait(11 * couplet_gap)
     tab.resize(width, height)
     tab.scroll_by(css(".verse:last-of-type"), 0.0, -200.0)
     place = reading_place(tab)
     for sung in 13..=16 {
-      wait(2600ms)
+      wait(couplet_gap)
       expect tab.count(css(".verse")) == sung and (reading_place(tab) - place).abs() <= 1.0
     }
 
@@ -151,7 +148,8 @@ test "the dash of a lost day stays with its word" {
   tab = start()
   for _ in 0..12 { _ = chase_next(tab, patience: 200ms) }
   type_keys(tab, active_word(tab)[..3])
-  wait(64s)
+  wait(60s)
+  wait_out_dusk()
   expect text_of(tab, ".utterance").ends_with("—")
   expect_no_faults(tab, every_window, () => find_broken_pieces(tab))
 }

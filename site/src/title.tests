@@ -1,5 +1,5 @@
-import test_tabs { css, open_tab, wait }
-import ./player { active_word, start, text_of, type_keys }
+import test_tabs { css, open_tab }
+import ./player { active_word, start, text_of, type_keys, wait_out_dusk }
 
 with test_tabs
 
@@ -21,7 +21,7 @@ test "letters typed at the title don't start the day" {
 test "the menu comes back to the quest that was last played" {
   tab = start("Face the Wizard")
   type_keys(tab, active_word(tab))
-  wait(4s)
+  wait_out_dusk()
   tab.click("Quests")
   expect tab.is_focused("Face the Wizard")
 }

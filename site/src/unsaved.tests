@@ -1,7 +1,7 @@
 import test_tabs { BrowserTab, css, wait }
 import ./faults { expect_to_fit_every_window }
-import ./marketgoer { clock_at, store_win, win_nested }
-import ./player { active_word, open_phone, text_of, type_keys }
+import ./marketgoer { clock_at, store_win }
+import ./player { active_word, couplet_gap, open_phone, text_of, type_keys, win_nested }
 import ./windows { smallest_windows }
 
 with test_tabs, Clock = clock_at("2027-01-09T12:00:00Z")
@@ -113,7 +113,7 @@ fn fail_to_save_best_and_mute() -> BrowserTab {
   tab.tap("Mute")
   tab.tap("Face the Troll")
   _ = win_nested(tab, 1)
-  wait(2600ms)
+  wait(couplet_gap)
   tab
 }
 
@@ -171,7 +171,7 @@ test "nor does the longest notice, at a market's ballad or the title"
   tab.press_in("Quests", "enter")
   tab.press_in("Market Day", "enter")
   _ = win_nested(tab, 1)
-  wait(2600ms)
+  wait(couplet_gap)
   expect_a_clear_ballad(tab)
   tab.press_in("Quests", "enter")
   expect notice(tab) == "This device couldn’t save your best or your market win or Mute."

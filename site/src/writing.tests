@@ -1,7 +1,9 @@
 // Reads back every piece of writing on the canvas, and compares it with all that should be there.
 import test_tabs { BrowserTab, css, wait }
 import ./art/lettering { Lettering }
-import ./player { active_word, approach_chicken, chase_next, start, text_of, type_keys }
+import ./player {
+  active_word, approach_chicken, chase_next, start, text_of, type_keys, wait_out_dusk,
+}
 import ./reader { Unwritten, read_frame }
 import ./rules/errands { Word }
 import ./rules/villagers { owner_of }
@@ -114,7 +116,7 @@ test "the heroic word is shouted when it's finished, and not when the sun sets o
   type_keys(tab, word)
   expect next_frame() == ["{word.upper_ascii()}!"]
 
-  wait(4s)
+  wait_out_dusk()
   tab.click("Play again")
   type_keys(tab, active_word(tab)[..1])
   wait(61s)
