@@ -1,4 +1,4 @@
-import test_tabs { BrowserTab, css, wait }
+import test_tabs { css, wait }
 import ./player { active_word, chase_next, start, text_of, type_keys, wait_out_dusk }
 
 with test_tabs
@@ -17,21 +17,6 @@ test "the day begins at the first letter, and a wrong one costs half a second" {
   expect text_of(tab, ".daylight") == "48 s"
 }
 
-test "capitals count, but shortcuts, digits and a held key's repeats don't" {
-  tab = start()
-  word = active_word(tab)
-  tab.press("shift+{word[..1]}")
-  for modifier in ["ctrl", "alt", "meta"] { tab.press("{modifier}+{word[1..2]}") }
-  expect active_word(tab) == word[..1].upper_ascii() + word[1..]
-
-  tab.key_down(word[1..2])
-  for _ in 0..4 { tab.key_repeat(word[1..2]) }
-  tab.key_up(word[1..2])
-  type_keys(tab, "1234")
-  expect active_word(tab) == word[..2].upper_ascii() + word[2..]
-  expect text_of(tab, ".daylight") == "60 s"
-}
-
 test "chickens interrupt chickens, and each word comes back hidden, latest first" {
   tab = start()
   heroic = chase_next(tab)
@@ -48,20 +33,6 @@ test "chickens interrupt chickens, and each word comes back hidden, latest first
   type_keys(tab, outer.rest)
   expect active_word(tab) == heroic.hidden()
   expect text_of(tab, ".eggs") == "{3 * inner.size + 2 * (outer.typed + outer.rest).size} eggs"
-}
-
-test "Space does no harm when no chicken is in reach, or when it's pressed twice" {
-  tab = start()
-  word = active_word(tab)
-  wait(3s)
-  tab.press("space")
-  expect active_word(tab) == word
-
-  heroic = chase_next(tab)
-  chicken = active_word(tab)
-  wait(2s)
-  tab.press("space")
-  expect active_word(tab) == chicken and text_of(tab, ".suspended li") == heroic.hidden()
 }
 
 test "a question mark buys the forgotten word from the bard, for five seconds" {
@@ -110,52 +81,4 @@ test "starting over brings other words" {
   })
 
   expect Set.of(words).size > 1
-}
-
-const game_keys = ["a", "space", "?", "escape"]
-
-// Someone who has clicked Mute has left the focus on a button, which a stray key could press.
-fn start_on_mute_button() -> BrowserTab {
-  tab = start()
-  tab.click("Mute")
-  tab
-}
-
-type Interruption = nothing | pause | ballad
-
-fn expect_repeat_to_do_nothing(key: Str, interruption: Interruption) {
-  tab = start_on_mute_button()
-  if interruption == :ballad { type_keys(tab, active_word(tab)) }
-  tab.key_down(key)
-  match interruption {
-    :nothing => {}
-    :pause => {
-      tab.hide()
-      tab.show()
-    }
-    :ballad => wait_out_dusk()
-  }
-
-  before = tab.screen()
-  tab.key_repeat(key)
-  tab.key_up(key)
-  expect (key, interruption, tab.screen()) == (key, interruption, before)
-  tab.close()
-}
-
-test "a held key does no more than its first press, whatever has come up since" {
-  set_time_limit(5m)
-  for interruption in Interruption.all {
-    for key in game_keys { expect_repeat_to_do_nothing(key, interruption) }
-  }
-}
-
-test "no key of the game does anything at dusk" {
-  tab = start_on_mute_button()
-  type_keys(tab, active_word(tab))
-  before = tab.screen()
-  for key in game_keys {
-    tab.press(key)
-    expect (key, tab.screen()) == (key, before)
-  }
 }

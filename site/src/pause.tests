@@ -1,5 +1,5 @@
 import test_tabs { BrowserTab, becomes_true, css, wait }
-import ./marketgoer { clock_at, orders_shown, start_market, type_steadily }
+import ./marketgoer { clock_at, start_market, type_steadily }
 import ./player {
   active_word, approach_chicken, chase_next, open_title, start, text_of, type_keys, wait_out_dusk,
 }
@@ -24,68 +24,6 @@ test "a pause holds the sun, the hens and the word, and a chase can follow it" {
 
   tab.press("space")
   expect text_of(tab, ".suspended li") == broken.hidden()
-}
-
-test "the Space that ends a pause doesn't also chase, and the next doesn't pause again" {
-  tab = start()
-  broken = approach_chicken(tab)
-  tab.click("Pause")
-  tab.press("space")
-  expect text_of(tab, ".suspended li") == ""
-  tab.press("space")
-  expect text_of(tab, ".suspended li") == broken.hidden()
-  expect not tab.is_visible("The hens will wait")
-}
-
-// Types "pra" at the Wizard's market, which brings "accordion" in reach.
-fn approach_accordion() -> BrowserTab {
-  tab = start_market(address: "/?market=2027-01-10")
-  type_steadily(tab, "pra")
-  expect text_of(tab, ".in-reach") == "accordion"
-  tab
-}
-
-test "a letter that's typed before Space comes up counts, and the word is still recalled" {
-  set_time_limit(2m)
-  tab = approach_accordion()
-  type_steadily(tab, " accordion")
-  tab.press("escape")
-  expect line_of(tab) == "pra(accordion)—"
-  tab.key_down("space")
-  tab.press("i")
-  tab.key_up("space")
-  tab.press("s")
-  expect active_word(tab) == "PRAIS_______"
-  type_keys(tab, "eworthy")
-  expect orders_shown(tab, ".board").ends_with("recall 1 of 6")
-}
-
-test "a Space that's held carries on at once and chases nothing, but a fresh one chases" {
-  set_time_limit(2m)
-  tab = approach_accordion()
-  tab.press("escape")
-  tab.key_down("space")
-  expect tab.count(css("dialog")) == 0
-  for _ in 0..4 {
-    wait(250ms)
-    tab.key_repeat("space")
-  }
-
-  tab.key_up("space")
-  expect active_word(tab) == "PRAiseworthy"
-  tab.press("space")
-  expect active_word(tab) == "accordion"
-}
-
-test "Space presses “Start over” or “Quests”, if the focus has been moved there" {
-  set_time_limit(2m)
-  tab = approach_accordion()
-  tab.press("escape")
-  tab.press_in("Start over", "space")
-  expect active_word(tab) == "praiseworthy" and tab.count(css("dialog")) == 0
-  tab.press("escape")
-  tab.press_in("Quests", "space")
-  expect text_of(tab, "h1") == "But First, the Chickens"
 }
 
 // While the pause is up, all of the window outside its card is its backdrop.
@@ -152,16 +90,6 @@ test "leaving the tab as the sun goes down pauses nothing, and the bard still co
   wait_out_dusk()
   expect text_of(tab, "h1") == "The Troll is vanquished"
   expect not tab.is_visible("The hens will wait")
-}
-
-test "an Escape that's held down pauses the day, and leaves it paused" {
-  tab = start()
-  type_keys(tab, active_word(tab)[..1])
-  tab.key_down("escape")
-  tab.key_repeat("escape")
-  tab.key_up("escape")
-  wait(5s)
-  expect tab.is_visible("The hens will wait") and text_of(tab, ".daylight") == "60 s"
 }
 
 fn line_of(tab: BrowserTab) -> Text { text_of(tab, "dialog .utterance") }

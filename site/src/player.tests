@@ -38,6 +38,12 @@ pub fn text_of(tab: BrowserTab, selector: Str) -> Text { tab.texts(css(selector)
 // The active word, with capitals for what has been typed and "_" for what's hidden.
 pub fn active_word(tab: BrowserTab) -> Text { text_of(tab, ".word") }
 
+// The active word's letters that are still to be typed, if they're in view.
+pub fn letters_ahead(tab: BrowserTab) -> Text {
+  word = active_word(tab)
+  word[word.bytes.count(letter => letter is 'A'..='Z')..]
+}
+
 pub fn start_over_until(tab: BrowserTab, heroic_word: Str) {
   while active_word(tab) != heroic_word {
     tab.click("Pause")
@@ -57,7 +63,7 @@ pub data Broken { typed: Text, rest: Text }
 pub fn approach_chicken(tab: BrowserTab, patience: Duration = 3s) -> Broken {
   wait(patience)
   word = active_word(tab).lower_ascii()
-  for at in active_word(tab).bytes.count(letter => letter is 'A'..='Z')..word.size - 1 {
+  for at in word.size - letters_ahead(tab).size..word.size - 1 {
     tab.press(word[at..at + 1])
     if tab.count(css(".in-reach")) == 1 {
       return Broken { typed: word[..at + 1], rest: word[at + 1..] }

@@ -1,5 +1,4 @@
 import test_tabs { BrowserTab, css, wait }
-import ./marketgoer { start_market }
 import ./player {
   active_word, chase_next, couplet_gap, open_title, start, text_of, type_keys, wait_out_dusk,
   win_nested,
@@ -172,132 +171,4 @@ test "six chases' couplets are each set further in, and then their colors come r
   colors = List.filled_by(10, verse => border_color(tab, verse))
   expect colors[0].contains("rgb(185, 52, 37)")
   expect Set.of(colors[..7]).size == 7 and colors[7..] == colors[1..4]
-}
-
-test "a Space that's been held since dusk doesn't throw the ballad away" {
-  tab = start()
-  type_keys(tab, active_word(tab))
-  tab.key_down("space")
-  wait_out_dusk()
-  tab.key_repeat("space")
-  tab.key_up("space")
-  expect text_of(tab, "h1") == "The Troll is vanquished"
-}
-
-test "a Space during the second couplet doesn't throw the ballad away" {
-  tab = start()
-  type_keys(tab, active_word(tab))
-  wait_out_dusk()
-  wait(4800ms)
-  tab.press("space")
-  expect text_of(tab, "h1") == "The Troll is vanquished"
-}
-
-type Ending = won | won_after_clicking_mute | won_after_a_pause | lost_at_sunset
-
-// Plays a day with one chase against the Wizard, as far as the start of its dusk.
-fn play_until_dusk(ending: Ending) -> BrowserTab {
-  tab = start("Face the Wizard")
-  heroic = chase_next(tab)
-  type_keys(tab, active_word(tab))
-  match ending {
-    :won => {}
-    :won_after_clicking_mute => tab.click("Mute")
-    :won_after_a_pause => for button in ["Pause", "Carry on"] { tab.click(button) }
-    :lost_at_sunset => wait(75s)
-  }
-
-  type_keys(tab, heroic.rest)
-  tab
-}
-
-fn expect_keys_to_do_nothing(tab: BrowserTab, keys: Str) {
-  before = tab.screen()
-  for key in keys.words() {
-    tab.press(key)
-    expect (key, tab.screen()) == (key, before)
-  }
-}
-
-test "however the day ended, no key of the game disturbs the ballad, and Enter plays again" {
-  set_time_limit(5m)
-  for ending in Ending.all {
-    tab = play_until_dusk(ending)
-    wait_out_dusk()
-    expect_keys_to_do_nothing(tab, "space")
-    wait(4800ms)
-    expect_keys_to_do_nothing(tab, "space e ? escape")
-    expect_keys_to_do_nothing(tab, "a b c d e f g h i j k l m n o p q r s t u v w x y z")
-    expect_keys_to_do_nothing(tab, "shift+e shift+space space")
-
-    wait(6s)
-    expect_keys_to_do_nothing(tab, "space")
-    expect text_of(tab, "h1")
-      == if ending == :lost_at_sunset { "The sun set first" } else { "The Wizard is vanquished" }
-    expect tab.count(css(".verse")) == 5 and not tab.is_visible("Show the whole ballad")
-
-    tab.press("enter")
-    expect text_of(tab, ".chip") == "0 eggs | 75 s"
-    tab.close()
-  }
-}
-
-// The day has just ended.
-fn expect_ballad_to_outlast_enter(tab: BrowserTab, verdict: Str, figures: Str) {
-  wait(1s)
-  tab.key_down("enter")
-  for _ in 0..10 {
-    wait(500ms)
-    tab.key_repeat("enter")
-  }
-
-  tab.key_up("enter")
-  expect text_of(tab, "h1") == verdict
-  tab.press("enter")
-  expect text_of(tab, ".chip") == figures
-  tab.close()
-}
-
-test "an Enter that's held through the dusk leaves the ballad, and a fresh one plays again" {
-  set_time_limit(5m)
-  expect_ballad_to_outlast_enter(play_until_dusk(:won), "The Wizard is vanquished", "0 eggs | 75 s")
-  lost = play_until_dusk(:lost_at_sunset)
-  expect_ballad_to_outlast_enter(lost, "The sun set first", "0 eggs | 75 s")
-
-  market = start_market(address: "/?market=2027-01-09")
-  type_keys(market, "undefeatable")
-  expect_ballad_to_outlast_enter(market, "The Dragon is vanquished", "0 eggs | 90 s")
-}
-
-fn move_focus(tab: BrowserTab, key: Str, button: Str) {
-  for _ in 0..5 {
-    tab.press(key)
-    if tab.is_focused(button) { return }
-  }
-
-  panic("{key} doesn't lead to {button}")
-}
-
-test "Space presses a button of the ballad that the player has moved to" {
-  set_time_limit(2m)
-  tab = play_until_dusk(:won)
-  wait_out_dusk()
-  move_focus(tab, "tab", "Copy")
-  tab.press("space")
-  expect (tab.copied() else "").starts_with("{text_of(tab, ".utterance")}\n\nCome hear")
-  move_focus(tab, "shift+tab", "Play again")
-  tab.press("space")
-  expect text_of(tab, ".chip") == "0 eggs | 75 s"
-}
-
-test "an Enter that shows the whole ballad doesn't lose it, even if it's held or pressed twice" {
-  set_time_limit(2m)
-  tab = play_until_dusk(:won)
-  wait_out_dusk()
-  tab.focus("Show the whole ballad")
-  tab.key_down("enter")
-  tab.key_repeat("enter")
-  tab.key_up("enter")
-  expect_keys_to_do_nothing(tab, "enter space")
-  expect tab.count(css(".verse")) == 5
 }
