@@ -42,7 +42,7 @@ view Page() {
       <MuteButton/>
     </div>
     if game.screen == :title { <QuestMenu/> }
-    is_market_dusk = game.screen == :dusk and game.today.market is not none
+    is_market_dusk = game.screen == :dusk and game.day.market is not none
     if game.screen is :playing | :paused or is_market_dusk { <Controls/> }
     if game.screen == :paused { <Pause on.key={press(value)}/> }
   </main>

@@ -6,8 +6,8 @@ import ./rules/advice { advice }
 import ./rules/day { reminder_ms }
 
 pub view Controls() {
-  <footer class.market={game.today.market is not none}>
-    if game.today.market is none { <Help/> } else { <MarketBoard/> }
+  <footer class.market={game.day.market is not none}>
+    if game.day.market is none { <Help/> } else { <MarketBoard/> }
     if game.screen != :dusk { <Keyboard/> }
   </footer>
 }
@@ -15,9 +15,9 @@ pub view Controls() {
 // The orders share the room that the help has on a quest. They stay through the dusk, since the
 // day's last letter can fill one.
 view MarketBoard() {
-  <div class="board" class.opening={not game.today.has_begun} class.dusk={game.screen == :dusk}>
+  <div class="board" class.opening={not game.day.has_begun} class.dusk={game.screen == :dusk}>
     <div class="progress" aria-live="polite">
-      <OrderList day={game.today} is_brief={game.today.has_begun}/>
+      <OrderList day={game.day} is_brief={game.day.has_begun}/>
     </div>
     if game.screen != :dusk { <Help/> }
   </div>
@@ -25,7 +25,7 @@ view MarketBoard() {
 
 view Help() {
   <Coach/>
-  <button class="bard" disabled={not game.today.can_ask_bard()} on.click={game.ask_bard()}>
+  <button class="bard" disabled={not game.day.can_ask_bard()} on.click={game.ask_bard()}>
     <kbd aria-hidden="true">"?"</kbd>
     "Ask the bard (−{reminder_ms / 1000} s)"
   </button>
@@ -33,7 +33,7 @@ view Help() {
 
 view Coach() {
   <p class="coach">
-    match advice(game.today) {
+    match advice(game.day) {
       :begin => "Start typing. The sun waits for your first letter."
       :hurry(letters) => <strong>
         "Sunset is coming! {letters.with_noun("letter", "letters")} to go."

@@ -21,7 +21,7 @@ pub view Keyboard() {
     <div>
       <button
         class="plain space"
-        class.lit={game.today.chicken_in_reach() is not none}
+        class.lit={game.day.chicken_in_reach() is not none}
         tabindex="-1"
         on.pointerdown={game.chase()}
       >

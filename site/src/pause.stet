@@ -13,17 +13,17 @@ pub view Pause(on.key: KeyEvent) {
     on.keydown={on.key(event)}
   >
     <h2>"The hens will wait"</h2>
-    if game.today.has_begun {
+    if game.day.has_begun {
       <div id="so-far" class="so-far" tabindex="0" role="region" aria-label="The day so far">
-        <OneBreath class="utterance" day={game.today}/>
+        <OneBreath class="utterance" day={game.day}/>
       </div>
     } else {
-      <p>"So will the sun. The {game.today.quest.foe} is used to it."</p>
+      <p>"So will the sun. The {game.day.quest.foe} is used to it."</p>
     }
-    if game.today.market is not none {
+    if game.day.market is not none {
       <div class="market">
         if game.is_practicing { <strong class="practice">"Practice"</strong> }
-        <OrderList day={game.today} is_airy={true}/>
+        <OrderList day={game.day} is_airy={true}/>
       </div>
     }
     <Unsaved class="unsaved"/>
@@ -53,7 +53,7 @@ fn resume_on_space(event: KeyEvent) {
 
 // The line comes before the buttons, so Tab would otherwise reach it by way of the browser's bars.
 fn tab_to_line(event: KeyEvent) {
-  if not game.today.has_begun { return }
+  if not game.day.has_begun { return }
   event.prevent_default()
   Window.focus("so-far")
 }

@@ -4,6 +4,7 @@ import ./art/brush { Brush, resize }
 import ./art/scene { draw_scene, draw_title_scene }
 import ./art/stage { Stage }
 import ./game
+import ./menu
 
 pub view Picture() {
   <canvas
@@ -41,7 +42,7 @@ fn paint(canvas: HTMLCanvasElement, brush: Brush) {
 
 fn draw(brush: Brush, stage: Stage) {
   match game.screen {
-    :title => draw_title_scene(brush, stage, game.today, game.motion)
-    else => draw_scene(brush, stage, game.today, game.motion)
+    :title => draw_title_scene(brush, stage, menu.backdrop, game.motion)
+    else => draw_scene(brush, stage, game.day, game.motion)
   }
 }

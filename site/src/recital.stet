@@ -27,7 +27,7 @@ const deepest_indent = 6
 const long_couplet_size = 360
 
 pub view Recital() {
-  live couplets = compose(game.today)
+  live couplets = compose(game.day)
   var sung = 1
 
   task sing {
@@ -64,7 +64,7 @@ pub view Recital() {
       <div class="scroll" tabindex="0" role="log" aria-label="Verses">
         <div>
           <div>
-            <OneBreath class="utterance" day={game.today}/>
+            <OneBreath class="utterance" day={game.day}/>
             for at, couplet in @couplets[..@sung] key at {
               <Verse class="verse" couplet={couplet}/>
             }
@@ -87,17 +87,17 @@ pub view Recital() {
 }
 
 view Verdict() {
-  live today = game.today
-  live eggs = @today.eggs.with_noun("egg", "eggs")
+  live day = game.day
+  live eggs = @day.eggs.with_noun("egg", "eggs")
 
   <header>
-    if @today.is_won() {
+    if @day.is_won() {
       <h1>
-        "The {@today.quest.foe} is vanquished "
-        if @today.market is none {
-          <Stars count={stars(@today.quest, score(@today))}/>
+        "The {@day.quest.foe} is vanquished "
+        if @day.market is none {
+          <Stars count={stars(@day.quest, score(@day))}/>
         } else {
-          <Rosettes count={rosettes(@today).size}/>
+          <Rosettes count={rosettes(@day).size}/>
         }
       </h1>
     } else {
@@ -106,13 +106,13 @@ view Verdict() {
     <ul class="tally">
       <li class="basket">
         <Icon name={icons.egg}/>
-        if @today.is_won() or @today.eggs == 0 { {@eggs} } else { "{@eggs} lost to the fox" }
+        if @day.is_won() or @day.eggs == 0 { {@eggs} } else { "{@eggs} lost to the fox" }
       </li>
-      <li>"{@today.caught_words().size.with_noun("hen", "hens")} caught"</li>
-      if @today.deepest_catch() is some(depth) { <li>"Deepest catch ×{multiplier(depth)}"</li> }
+      <li>"{@day.caught_words().size.with_noun("hen", "hens")} caught"</li>
+      if @day.deepest_catch() is some(depth) { <li>"Deepest catch ×{multiplier(depth)}"</li> }
     </ul>
-    if @today.market is some(market) {
-      <div class="market"><OrderList day={@today} is_airy={true}/></div>
+    if @day.market is some(market) {
+      <div class="market"><OrderList day={@day} is_airy={true}/></div>
       <p class="standing">"Market Day {market.date}. {market_standing(market)}"</p>
     } else {
       <p class="standing">{standing()}</p>
@@ -121,9 +121,9 @@ view Verdict() {
 }
 
 fn standing() -> Text {
-  if not game.today.is_won() { return "Eggs only count once the heroic word is finished." }
-  quest = game.today.quest
-  best = max(game.records.best(quest), score(game.today))
+  if not game.day.is_won() { return "Eggs only count once the heroic word is finished." }
+  quest = game.day.quest
+  best = max(game.records.best(quest), score(game.day))
   record = if game.is_new_best { "A new best!" } else { "Your best is {best}." }
   goal = next_star(quest, best) else return record
   "{record} The next star takes {goal} eggs."
@@ -131,7 +131,7 @@ fn standing() -> Text {
 
 fn market_standing(market: Market) -> Text {
   if game.is_practicing { return "Practice, so nothing is saved." }
-  if not game.today.is_won() { return "Only a win earns rosettes." }
+  if not game.day.is_won() { return "Only a win earns rosettes." }
   if game.is_new_best { return "A new best!" }
   best = best_on(ledger.wins, market.date) else return ""
   "Best: {best.rosettes} of 3 rosettes, {best.eggs} eggs."
@@ -156,10 +156,10 @@ view CopyButton(couplets: [Couplet]) {
     restart if running
 
     verses = couplets.map(couplet => "{couplet.first}\n{couplet.second}")
-    var parts = [in_one_breath(game.today)] + verses
-    if game.today.market is some(market) {
+    var parts = [in_one_breath(game.day)] + verses
+    if game.day.market is some(market) {
       page = window.location.origin + window.location.pathname
-      parts.insert(0, heading(game.today, market, game.is_practicing, page))
+      parts.insert(0, heading(game.day, market, game.is_practicing, page))
     }
 
     was_copied = await Clipboard.write(parts.join("\n\n"))

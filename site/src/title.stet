@@ -3,6 +3,7 @@ import ./art/hues { hue_at }
 import ./calendar
 import ./game
 import ./ledger
+import ./menu
 import ./rules/quests { Quest }
 import ./rules/records { stars }
 import ./rules/wins { best_on, streak }
@@ -40,12 +41,12 @@ table blurb(quest: Quest) -> Str {
 
 // A choice that's already shown may have lost the focus, and with it Enter.
 fn choose_quest(quest: Quest) {
-  game.preview(quest)
+  menu.choose(:quest(quest))
   Window.focus("quest-{quest.name}")
 }
 
 fn choose_market() {
-  game.preview_market()
+  menu.choose(:market)
   Window.focus("market")
 }
 
@@ -53,14 +54,14 @@ pub view QuestMenu() {
   <nav aria-label="Quests">
     <Unsaved class="unsaved"/>
     for quest in Quest.all {
-      is_chosen = quest == game.today.quest and game.today.market is none
+      is_chosen = menu.choice == :quest(quest)
       <button
         id="quest-{quest.name}"
         aria-label="Face the {quest.foe}"
         aria-describedby="about-{quest.name}"
         class.chosen={is_chosen}
         autofocus={is_chosen}
-        on.focus={game.preview(quest)}
+        on.focus={menu.choose(:quest(quest))}
         on.pointermove={choose_quest(quest)}
         on.click={game.begin(quest)}
       >
@@ -77,10 +78,18 @@ pub view QuestMenu() {
 
 view MarketChoice() {
   live market = calendar.offered
-  live is_chosen = game.today.market is not none
+  live is_chosen = menu.choice == :market
   live is_practice = @market.date != calendar.local_date
   live best = best_on(ledger.wins, @market.date)
   live days = streak(ledger.wins, calendar.local_date)
+
+  // One long sleep would miss a midnight that came while the device slept.
+  task follow_the_date {
+    loop {
+      calendar.refresh()
+      await sleep(1s)
+    }
+  }
 
   fn choose_today() {
     calendar.drop_link()
@@ -95,7 +104,7 @@ view MarketChoice() {
       aria-describedby="about-market"
       class.chosen={@is_chosen}
       autofocus={@is_chosen}
-      on.focus={game.preview_market()}
+      on.focus={menu.choose(:market)}
       on.pointermove={choose_market()}
       on.click={game.begin_offered_market()}
     >
