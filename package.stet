@@ -8,6 +8,6 @@ limits site
   // A sound that was made anywhere else would escape Mute.
   only site/src/sound may use Media
   // A drawing is given what it may show, and can't look up a hidden word. A new view can be added here.
-  only site/src/app, site/src/picture, site/src/hud, site/src/controls, site/src/keyboard, site/src/pause, site/src/recital, site/src/title, site/src/unsaved may use site/src/game.stet
+  only site/src/app, site/src/picture, site/src/hud, site/src/controls, site/src/keyboard, site/src/pause, site/src/recital, site/src/title may use site/src/game.stet
 
 ui site/

@@ -26,7 +26,7 @@ claim never uses sound.ring except [sound.tone]
 claim never uses Day.pass_time except [Pace.pass_time, game.pass_quest_time]
 
 // A win reaches the ledger by one way only, which leaves out practice.
-claim never uses ledger.keep except [game.keep_try]
+claim never uses ledger.keep_win except [ledger.keep]
 
 with Lettering = CanvasLettering {}
 

@@ -1,6 +1,4 @@
 // What the page knows, and the ways in which that changes.
-import storage
-import time { Date }
 import ./art/motion { Motion }
 import ./calendar
 import ./ledger
@@ -10,8 +8,7 @@ import ./rules/market { Market }
 import ./rules/orders { filled_orders }
 import ./rules/pace { Pace }
 import ./rules/quests { Quest }
-import ./rules/records { Records, score }
-import ./rules/wins { is_practice, win_of }
+import ./rules/wins { is_practice }
 import ./sound
 
 // A frame that comes later than this counts as no longer, so a hiccup doesn't eat the daylight.
@@ -40,10 +37,6 @@ var pace = Pace()
 
 // The ballad names the words that were hidden, so it has to wait for the end of the day.
 tested claim (@screen is :dusk | :recital) == (@screen != :title and @day.is_over())
-
-live saved_records = storage.slot("records", Records {}, shows_notice: false)
-pub live records = @saved_records.value
-pub live is_best_unsaved = @saved_records.has_failed
 
 pub fn begin(quest: Quest) { begin_day(Day(quest, Random.below(1_000_000_000))) }
 
@@ -193,23 +186,10 @@ fn end_if_over() {
 }
 
 // A save may run other code, so no claim could count the letters of a keystroke that made one.
-task keep_the_record {
-  run while @screen == :dusk and @day.market is none
+task keep_the_result {
+  run while @screen == :dusk
 
-  (quest, eggs) = (@day.quest, score(@day))
-  @is_new_best = eggs > 0 and @saved_records.change(it => it.add(quest, eggs))
-}
-
-task keep_the_win {
-  run while @screen == :dusk and @day.market is not none
-
-  @is_new_best = keep_try(@day, @started_on)
-}
-
-fn keep_try(ended: Day, start_date: Date) -> Bool {
-  claim before ledger.keep(win) { win_of(ended, start_date) == win }
-
-  win_of(ended, start_date) is some(win) and ledger.keep(win)
+  @is_new_best = ledger.keep(@day, @started_on)
 }
 
 task call_the_bard {

@@ -1,16 +1,36 @@
-// The wins at the market that this browser has kept.
+// The results that this browser has kept: each quest's best basket, and the wins at the market.
 import storage
-import ./rules/wins { Win, best_on }
+import time { Date }
+import ./rules/day { Day }
+import ./rules/records { Records, score }
+import ./rules/wins { Win, best_on, win_of }
+
+live saved_records = storage.slot("records", Records {}, shows_notice: false)
+pub live records = @saved_records.value
+pub live is_best_unsaved = @saved_records.has_failed
 
 // Two tabs that change one saved value at once can lose a change. So wins are only ever added, each
 // under its own key, and a date's result is worked out from them.
-live saved = storage.records<Win>("wins", shows_notice: false)
-pub live wins = @saved.all.values()
-pub live is_win_unsaved = @saved.has_failed
+live saved_wins = storage.records<Win>("wins", shows_notice: false)
+pub live wins = @saved_wins.all.values()
+pub live is_win_unsaved = @saved_wins.has_failed
 
-// Returns whether this is its date's new best.
-pub fn keep(win: Win) -> Bool {
+// Keeps what a day that's over came to. Returns whether that's a new best, for its quest or its
+// date.
+pub fn keep(day: Day, started_on: Date) -> Bool {
+  claim before keep_win(win) { win_of(day, started_on) == win }
+
+  if day.market is none { return keep_best(day) }
+  win_of(day, started_on) is some(win) and keep_win(win)
+}
+
+fn keep_best(day: Day) -> Bool {
+  (quest, eggs) = (day.quest, score(day))
+  eggs > 0 and @saved_records.change(it => it.add(quest, eggs))
+}
+
+fn keep_win(win: Win) -> Bool {
   if best_on(@wins, win.date) is some(best) and not win.beats(best) { return false }
-  @saved.set(win.key(), win)
+  @saved_wins.set(win.key(), win)
   true
 }

@@ -123,7 +123,7 @@ view Verdict() {
 fn standing() -> Text {
   if not game.day.is_won() { return "Eggs only count once the heroic word is finished." }
   quest = game.day.quest
-  best = max(game.records.best(quest), score(game.day))
+  best = max(ledger.records.best(quest), score(game.day))
   record = if game.is_new_best { "A new best!" } else { "Your best is {best}." }
   goal = next_star(quest, best) else return record
   "{record} The next star takes {goal} eggs."

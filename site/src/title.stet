@@ -132,7 +132,7 @@ view MarketChoice() {
 }
 
 view Best(quest: Quest) {
-  live eggs = game.records.best(quest)
+  live eggs = ledger.records.best(quest)
 
   <small class="best">
     <Stars count={stars(quest, @eggs)}/>

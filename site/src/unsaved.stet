@@ -1,12 +1,11 @@
 // The notice of a failed save. It takes its own place on a screen, and a day has none to spare.
 // Stet's own notice would lie over the keys, so whatever is saved says `shows_notice: false`.
-import ./game
 import ./ledger
 import ./sound
 
 pub view Unsaved(...p) {
   saves = [
-    (game.is_best_unsaved, "your best"),
+    (ledger.is_best_unsaved, "your best"),
     (ledger.is_win_unsaved, "your market win"),
     (sound.is_muting_unsaved, "Mute"),
   ]
