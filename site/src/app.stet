@@ -11,6 +11,7 @@ import ./recital { Recital }
 import ./rules/day { Day }
 import ./rules/pace { Pace }
 import ./sound
+import ./timekeeper
 import ./title { QuestMenu, Title }
 
 // What may be written on the canvas during a day is claimed in `draw_scene`.
@@ -23,10 +24,10 @@ claim never uses Day.type_letter except [game.type_letter]
 claim never uses sound.ring except [sound.tone]
 
 // A market is given its time only in ticks.
-claim never uses Day.pass_time except [Pace.pass_time, game.pass_quest_time]
+claim never uses Day.pass_time except [Pace.pass_time, timekeeper.pass_quest_time]
 
 // A win reaches the ledger by one way only, which leaves out practice.
-claim never uses ledger.keep_win except [ledger.keep]
+claim never uses ledger.keep_win except [ledger.keep_try]
 
 with Lettering = CanvasLettering {}
 

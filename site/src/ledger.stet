@@ -15,18 +15,21 @@ live saved_wins = storage.records<Win>("wins", shows_notice: false)
 pub live wins = @saved_wins.all.values()
 pub live is_win_unsaved = @saved_wins.has_failed
 
-// Keeps what a day that's over came to. Returns whether that's a new best, for its quest or its
-// date.
-pub fn keep(day: Day, started_on: Date) -> Bool {
-  claim before keep_win(win) { win_of(day, started_on) == win }
-
-  if day.market is none { return keep_best(day) }
-  win_of(day, started_on) is some(win) and keep_win(win)
+// Keeps what a finished day came to, and returns whether that's a new best. Only a try at the
+// market has a date that it `started_on`.
+pub fn keep(day: Day, started_on: Date?) -> Bool {
+  if started_on is some(date) { keep_try(day, date) } else { keep_best(day) }
 }
 
 fn keep_best(day: Day) -> Bool {
   (quest, eggs) = (day.quest, score(day))
   eggs > 0 and @saved_records.change(it => it.add(quest, eggs))
+}
+
+fn keep_try(day: Day, started_on: Date) -> Bool {
+  claim before keep_win(win) { win_of(day, started_on) == win }
+
+  win_of(day, started_on) is some(win) and keep_win(win)
 }
 
 fn keep_win(win: Win) -> Bool {

@@ -63,7 +63,7 @@ pub view QuestMenu() {
         autofocus={is_chosen}
         on.focus={menu.choose(:quest(quest))}
         on.pointermove={choose_quest(quest)}
-        on.click={game.begin(quest)}
+        on.click={game.begin_quest(quest)}
       >
         <strong>"Face the {quest.foe}"</strong>
         <span id="about-{quest.name}">
