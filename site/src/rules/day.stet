@@ -3,7 +3,7 @@ import random { Rng }
 import ./errands { Errand, Errands, Word }
 import ./market { Market }
 import ./quests { Quest }
-import ./said { Mark, said, taken_up_at }
+import ./said { Mark, marks_so_far, taken_up_at }
 import ./tiles { active_tiles }
 import ./words { chicken_words }
 import ./yard { Chicken, Yard }
@@ -69,7 +69,7 @@ pub type Day {
   }
   claim @has_begun or @just_typed is none
   // Nothing has been said before the first right letter, and something has after it.
-  claim if not @errands.stack.is_empty() { @has_begun == not said(self).is_empty() }
+  claim if not @errands.stack.is_empty() { @has_begun == not marks_so_far(self).is_empty() }
   // Whatever is done to a day, even by a method that's added later:
   claim every method { @quest == old @quest and @heroic_word == old @heroic_word }
   claim every method { @market == old @market }
@@ -207,11 +207,12 @@ pub fn Day.type_letter(edit self, letter: u8) -> Outcome {
 
   // A right letter goes on the end of what's been said, and a catch closes a bracket.
   claim match result {
-    :advanced =>
-      said(self) == said(old self) + [Mark.letter(letter, before.word, top, before.typed)]
-    :caught(_) => said(self)
-      == said(old self) + [Mark.letter(letter, before.word, top, before.typed), Mark.closing]
-    :stumbled => said(self) == said(old self)
+    :advanced => marks_so_far(self)
+      == marks_so_far(old self) + [Mark.letter(letter, before.word, top, before.typed)]
+    :caught(_) => marks_so_far(self)
+      == marks_so_far(old self)
+        + [Mark.letter(letter, before.word, top, before.typed), Mark.closing]
+    :stumbled => marks_so_far(self) == marks_so_far(old self)
     :ignored | :won => true
   }
 
@@ -286,7 +287,9 @@ pub fn Day.chase(edit self) -> Bool {
     @deeds == old @deeds + [:chased(@errands.stack[depth].word, @errands.stack[depth - 1], depth)]
   }
 
-  claim if result { said(self) == said(old self) + [Mark.opening] }
+  claim if result {
+    marks_so_far(self) == marks_so_far(old self) + [Mark.opening]
+  }
 
   if @is_over() { return false }
   letter = @just_typed else return false
@@ -321,7 +324,7 @@ pub fn Day.ask_bard(edit self) -> Bool {
   claim @is_over() == old @is_over()
   claim identical(@yard, old @yard) and @has_begun == old @has_begun
   claim identical(@errands, old @errands) and @eggs == old @eggs and @just_typed == old @just_typed
-  claim if result { said(self) == said(old self) }
+  claim if result { marks_so_far(self) == marks_so_far(old self) }
 
   if not @can_ask_bard() { return false }
   @ms_left -= reminder_ms
@@ -344,7 +347,7 @@ pub fn Day.pass_time(edit self, ms: Int) {
 
   claim @just_typed == old @just_typed and @is_from_memory == old @is_from_memory
   claim @deeds == old @deeds
-  claim @is_won() or said(self) == said(old self)
+  claim @is_won() or marks_so_far(self) == marks_so_far(old self)
   claim if old @is_over() {
     identical(self, old self)
   } else {

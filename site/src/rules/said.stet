@@ -1,5 +1,5 @@
-// What the hero has said so far, for the proofs. Each method of `Day` claims how this grows, and
-// `utterance` claims to write it out.
+// What the hero has said so far, as a list of marks that only the proofs use. Each method of `Day`
+// claims how the list grows, and `utterance` claims to write it out.
 import ./day { Day, Deed }
 import ./errands { Word }
 
@@ -16,30 +16,32 @@ pub spec fn taken_up_at(deeds: [Deed]) -> Int {
   }
 }
 
-pub spec fn letters(word: Word, depth: Int, from: Int, to: Int) -> [Mark] {
+// The marks of some of a word's letters.
+pub spec fn letter_marks(word: Word, depth: Int, from: Int, to: Int) -> [Mark] {
   decreases to
 
   if not 0 <= from < to <= word.size { return [] }
-  letters(word, depth, from, to - 1) + [Mark.letter(word[to - 1], word, depth, to - 1)]
+  letter_marks(word, depth, from, to - 1) + [Mark.letter(word[to - 1], word, depth, to - 1)]
 }
 
-pub spec fn to_last_bracket(deeds: [Deed]) -> [Mark] {
+pub spec fn marks_to_last_bracket(deeds: [Deed]) -> [Mark] {
   latest = deeds.last() else return []
   earlier = deeds[..deeds.size - 1]
   from = taken_up_at(earlier)
   match latest {
-    :chased(_, suspended, depth) => to_last_bracket(earlier)
-      + letters(suspended.word, depth - 1, from, suspended.typed)
+    :chased(_, suspended, depth) => marks_to_last_bracket(earlier)
+      + letter_marks(suspended.word, depth - 1, from, suspended.typed)
       + [Mark.opening]
     :caught(word, _, depth) =>
-      to_last_bracket(earlier) + letters(word, depth, from, word.size) + [Mark.closing]
-    :stumbled | :forgot(_) => to_last_bracket(earlier)
+      marks_to_last_bracket(earlier) + letter_marks(word, depth, from, word.size) + [Mark.closing]
+    :stumbled | :forgot(_) => marks_to_last_bracket(earlier)
   }
 }
 
 // This is for a day that isn't yet won.
-pub spec fn said(day: Day) -> [Mark] {
+pub spec fn marks_so_far(day: Day) -> [Mark] {
   active = day.errands.stack.last() else return []
   depth = day.errands.stack.size - 1
-  to_last_bracket(day.deeds) + letters(active.word, depth, taken_up_at(day.deeds), active.typed)
+  marks_to_last_bracket(day.deeds)
+    + letter_marks(active.word, depth, taken_up_at(day.deeds), active.typed)
 }

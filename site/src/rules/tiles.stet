@@ -1,6 +1,7 @@
 // What the player may see of each word. The page draws words only from these tiles.
 import ./day { Day }
 import ./errands { Errand }
+import ./mist { letters_in_mist }
 import ./quests { Quest }
 
 // A hidden letter is none. `has_chicken` says that a chicken could be chased from this letter.
@@ -46,8 +47,8 @@ pub fn active_tiles(day: Day) -> List<Tile> {
     }
   }
 
+  if day.is_from_memory { return remembered_tiles(day, day.errands.depth()) }
   errand = day.errands.stack[day.errands.depth()]
-  if day.is_from_memory { return remembered_tiles(errand, day.quest.is_misty) }
   List.filled_by(errand.word.size, at => {
     letter = errand.word[at]
     is_chance = errand.typed <= at < errand.typed + day.errands.chances().size
@@ -65,17 +66,14 @@ pub fn suspended_tiles(day: Day) -> List<List<Tile>> {
 
   claim every depth, tiles in result { is_remembered(tiles, day.errands.stack[depth], day.quest) }
 
-  suspended = day.errands.stack[..day.errands.depth()]
-  suspended.map(errand => remembered_tiles(errand, day.quest.is_misty))
+  List.filled_by(day.errands.depth(), depth => remembered_tiles(day, depth))
 }
 
-fn remembered_tiles(errand: Errand, is_misty: Bool) -> List<Tile> {
+fn remembered_tiles(day: Day, depth: Int) -> List<Tile> {
+  (errand, hidden) = (day.errands.stack[depth], letters_in_mist(day, depth))
   List.filled_by(errand.word.size, at => {
-    is_typed = at < errand.typed
-
-    // A mist leaves only the last letter that was typed.
-    is_shown = if is_misty { at == errand.typed - 1 } else { is_typed }
-    Tile { letter: if is_shown { some(errand.word[at]) } else { none }, is_typed }
+    letter = if hidden <= at < errand.typed { some(errand.word[at]) } else { none }
+    Tile { letter, is_typed: at < errand.typed }
   })
 }
 

@@ -22,8 +22,9 @@ test "the bard's reminder lasts until the word is suspended again" {
 }
 
 test "a mist hides all but the last letter typed" {
-  tiles = remembered_tiles(Errand { word: "gooseberry", typed: 4 }, true)
-  expect spell(tiles) == "•••S______"
+  var day = misty_day()
+  play(edit day, "ind(drag(goos(", ["dragonfly", "gooseberry", "saucepan"])
+  expect spell(remembered_tiles(day, 2)) == "•••S______"
 }
 
 test "the Dragon's mist covers suspended and resumed words, until the bard is asked" {

@@ -2,13 +2,17 @@
 // day is over, it keeps the Dragon's mist, as in "•n(•u(••d(doorknob)—".
 import ./day { Day }
 import ./errands { Word }
-import ./said { Mark, letters, said, taken_up_at, to_last_bracket }
+import ./mist { letters_in_mist }
+import ./said { Mark, letter_marks, marks_so_far, marks_to_last_bracket, taken_up_at }
 import ./tiles { active_tiles, suspended_tiles }
 
 // Two phrases always meet at a bracket, so a line may break between them.
 pub data Phrase { text: Text, depth: Int }
 
-spec fn written(phrases: [Phrase]) -> [u8] { phrases.flat_map(phrase => phrase.text.bytes) }
+// The spec functions say what the line should be, and share nothing with the code that makes it.
+spec fn bytes_of_phrases(phrases: [Phrase]) -> [u8] {
+  phrases.flat_map(phrase => phrase.text.bytes)
+}
 
 // While the Dragon's day lasts, a suspended or resumed word keeps only its last typed letter.
 spec fn is_in_mist(day: Day, word: Word, depth: Int, at: Int) -> Bool {
@@ -21,7 +25,8 @@ spec fn is_in_mist(day: Day, word: Word, depth: Int, at: Int) -> Bool {
     and at < errand.typed - 1
 }
 
-spec fn shown(day: Day, marks: [Mark]) -> [u8] {
+// How marks should be written, with a dot for each letter that's in the mist.
+spec fn bytes_of_marks(day: Day, marks: [Mark]) -> [u8] {
   marks.flat_map(mark => match mark {
     :letter(letter, word, depth, at) => if is_in_mist(day, word, depth, at) {
       "•".bytes
@@ -55,23 +60,27 @@ pub proof fn hides_what_the_picture_does(day: Day, at: Int) {
 }
 
 pub fn utterance(day: Day) -> List<Phrase> {
-  claim if not day.is_won() { written(result) == shown(day, said(day)) + "—".bytes }
+  claim if not day.is_won() {
+    bytes_of_phrases(result) == bytes_of_marks(day, marks_so_far(day)) + "—".bytes
+  }
 
   // `from` is where the active word was last started or resumed. A bracket opens one that's new.
   var phrases = List<Phrase>(), from = 0, bracket = ""
   for at, deed in day.deeds {
     invariant from == taken_up_at(day.deeds[..at])
-    invariant written(phrases) + bracket.bytes == shown(day, to_last_bracket(day.deeds[..at]))
+    invariant bytes_of_phrases(phrases) + bracket.bytes
+      == bytes_of_marks(day, marks_to_last_bracket(day.deeds[..at]))
 
     match deed {
       :chased(_, suspended, depth) => {
-        text = bracket + piece(day, suspended.word, depth - 1, from, suspended.typed)
+        text = bracket + spell_through_mist(day, suspended.word, depth - 1, from, suspended.typed)
         phrases.push(Phrase { text, depth: depth - 1 })
         from = 0
         bracket = "("
       }
       :caught(word, resumed, depth) => {
-        phrases.push(Phrase { text: "{bracket}{piece(day, word, depth, from, word.size)})", depth })
+        text = bracket + spell_through_mist(day, word, depth, from, word.size) + ")"
+        phrases.push(Phrase { text, depth })
         from = resumed.typed
         bracket = ""
       }
@@ -80,7 +89,8 @@ pub fn utterance(day: Day) -> List<Phrase> {
   }
 
   text = match day.errands.active() {
-    some(active) => "{bracket}{piece(day, active.word, day.errands.depth(), from, active.typed)}—"
+    some(active) =>
+      "{bracket}{spell_through_mist(day, active.word, day.errands.depth(), from, active.typed)}—"
     none => "{day.heroic_word[from..]}!"
   }
 
@@ -88,27 +98,21 @@ pub fn utterance(day: Day) -> List<Phrase> {
 }
 
 // Some of a word's letters, with a dot for each that the mist hides.
-fn piece(day: Day, word: Word, depth: Int, from: Int, to: Int) -> Text {
+fn spell_through_mist(day: Day, word: Word, depth: Int, from: Int, to: Int) -> Text {
   require 0 <= from <= to <= word.size
-  claim result.bytes == shown(day, letters(word, depth, from, to))
+  claim result.bytes == bytes_of_marks(day, letter_marks(word, depth, from, to))
 
-  hidden = letters_in_mist(day, word, depth)
+  // The line has all of a finished word, and of every word once the day is over.
+  is_unfinished = day.errands.stack.get(depth)?.word == word
+  hidden = if is_unfinished and not day.is_over() { letters_in_mist(day, depth) } else { 0 }
   var text = ""
   for at in from..to {
-    invariant text.bytes == shown(day, letters(word, depth, from, at))
+    invariant text.bytes == bytes_of_marks(day, letter_marks(word, depth, from, at))
 
     text.add(if at < hidden { "•" } else { word[at..at + 1] })
   }
 
   text
-}
-
-// How many of a word's letters the mist hides, from its first. It lifts at the end of the day.
-fn letters_in_mist(day: Day, word: Word, depth: Int) -> Int {
-  if day.is_over() or not day.quest.is_misty { return 0 }
-  errand = day.errands.stack.get(depth) else return 0
-  is_in_view = depth == day.errands.depth() and not day.is_from_memory
-  if errand.word != word or is_in_view { 0 } else { max(errand.typed - 1, 0) }
 }
 
 pub fn in_one_breath(day: Day) -> Text { utterance(day).map(phrase => phrase.text).join("") }
