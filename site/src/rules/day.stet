@@ -47,6 +47,13 @@ pub type Day {
   ms_to_release: Int = 0,
   rng: Rng,
 }
+  // SPEC.md's three rules hold whatever is done to a day, even by a method that's added later.
+  // Suspended words resume at the exact letter where they stopped, latest first, and one keystroke
+  // never advances two words.
+  claim every method { keeps_suspended_words(old @errands.stack, @errands.stack) }
+  // Chickens are chosen from the built-in list, to match a letter still ahead in the active word.
+  claim every method { has_fitting_newcomers(old @yard.chickens, self) }
+  // What's true of any day:
   claim 0 <= @ms_left <= @quest.daylight_ms
   // The last word can only be finished while the sun is still up.
   claim if @errands.stack.is_empty() { @ms_left > 0 }
@@ -70,13 +77,13 @@ pub type Day {
   claim @has_begun or @just_typed is none
   // Nothing has been said before the first right letter, and something has after it.
   claim if not @errands.stack.is_empty() { @has_begun == not marks_so_far(self).is_empty() }
-  // Whatever is done to a day, even by a method that's added later:
+  // What else every method keeps to:
   claim every method { @quest == old @quest and @heroic_word == old @heroic_word }
   claim every method { @market == old @market }
-  claim every method { keeps_suspended_words(old @errands.stack, @errands.stack) }
-  claim every method { @ms_left <= old @ms_left and @eggs >= old @eggs }
+  claim every method { @ms_left <= old @ms_left }
+  // Eggs are never taken away, and only a finished word adds any.
   claim every method {
-    @eggs == old @eggs or @errands.stack.size < old @errands.stack.size
+    @eggs == old @eggs or (@eggs > old @eggs and @errands.stack.size < old @errands.stack.size)
   }
   // A hidden word comes back into view only at the bard's price.
   claim every method {
@@ -87,6 +94,7 @@ pub type Day {
   claim every method {
     @is_from_memory or @errands.stack.size >= old @errands.stack.size
   }
+  // Nothing changes once the day is over.
   claim every method {
     if old @is_over() { identical(self, old self) }
   }
@@ -104,6 +112,17 @@ spec fn keeps_suspended_words(before: [Errand], after: [Errand]) -> Bool {
       and before[top].typed <= after[top].typed <= before[top].typed + 1
   } else {
     after.size == top + 2 and after[..top + 1] == before and after[top + 1].typed == 0
+  }
+}
+
+// Each running chicken was there `earlier`, or else is from the list and matches a letter that's
+// still ahead, other than the active word's last.
+spec fn has_fitting_newcomers(earlier: [Chicken], day: Day) -> Bool {
+  every chicken in day.yard.chickens {
+    (any other in earlier { other.word == chicken.word })
+      or (chicken_words.has(chicken.word)
+        and day.errands.stack.last() is some(active)
+        and any at in active.typed..active.word.size - 1 { active.word[at] == chicken.word[0] })
   }
 }
 
@@ -154,64 +173,59 @@ pub type Outcome = ignored | stumbled | advanced | caught(eggs: Int) | won
 pub fn Day.type_letter(edit self, letter: u8) -> Outcome {
   spec top = old @errands.stack.size - 1
   spec before = old @errands.stack[top]
-  claim if old @is_over() {
-    identical(self, old self)
-  } else {
-    is_right = letter == before.word[before.typed]
-    finishes = is_right and before.typed == before.word.size - 1
+  spec is_right = result is :advanced | :caught(_) | :won
+  spec is_finished = result is :caught(_) | :won
 
-    // Only the active word can change, and then by one letter.
-    @errands.stack[..top] == old @errands.stack[..top]
-      and @errands.stack.size == (if finishes { top } else { top + 1 })
-      and (finishes or @errands.stack[top].word == before.word)
-      and (finishes or @errands.stack[top].typed == before.typed + (if is_right { 1 } else { 0 }))
-      and @has_begun == (old @has_begun or is_right)
-      and @just_typed == (if is_right { some(letter) } else { none })
-      and @eggs == old @eggs + (if finishes { before.word.size * (top + 1) } else { 0 })
-  }
-
-  // A word that resumes is hidden, and typing doesn't bring it back.
-  claim @is_from_memory == (old @is_from_memory or @errands.stack.size <= top)
-
-  claim identical(@yard, old @yard)
-
-  // On a word that's in view, a letter had an egg exactly if typing it has brought a hen in reach.
-  claim if result is :advanced | :caught(_) | :won and not old @is_from_memory {
-    active_tiles(old self)[before.typed].has_chicken == (@chicken_in_reach() is not none)
+  // Only the active word changes, and by one letter. If it's finished, the latest suspended word is
+  // left on top, just as it was.
+  claim @errands.stack == match result {
+    :ignored | :stumbled => old @errands.stack
+    :advanced => old @errands.stack[..top] + [Errand { word: before.word, typed: before.typed + 1 }]
+    :caught(_) | :won => old @errands.stack[..top]
   }
 
   // A letter is ignored only after sunset or the last word, whatever `is_over` says.
-  claim (result == :ignored) == (old @ms_left == 0 or old @errands.stack.is_empty())
+  claim if old @ms_left == 0 or old @errands.stack.is_empty() {
+    result == :ignored
+  } else if letter != before.word[before.typed] {
+    result == :stumbled
+  } else if before.typed < before.word.size - 1 {
+    result == :advanced
+  } else if top > 0 {
+    result == :caught(@eggs - old @eggs)
+  } else {
+    result == :won
+  }
 
-  // A right letter never costs any daylight, and a wrong one never costs any eggs.
-  claim if @just_typed is not none { @ms_left == old @ms_left }
-  claim @eggs >= old @eggs
+  // A finished word pays its length times its multiplier, and the word that resumes is hidden.
+  claim if is_finished { @eggs == old @eggs + before.word.size * (top + 1) }
+  claim @is_from_memory == (old @is_from_memory or is_finished)
 
-  // Once the day has begun, a wrong letter costs half a second. The page is told what was paid, and
-  // the bard what happened.
-  claim match result {
-    :ignored => true
-    :stumbled => @just_typed is none
-      and if old @has_begun {
-        @ms_left == max(old @ms_left - 500, 0) and @deeds == old @deeds + [:stumbled]
-      } else {
-        @ms_left == old @ms_left and @deeds == old @deeds
-      }
-    :advanced => @just_typed is not none and @errands.stack.size == top + 1 and @deeds == old @deeds
-    :caught(eggs) => @errands.stack.size == top
-      and top > 0
-      and @eggs == old @eggs + eggs
-      and @deeds == old @deeds + [:caught(before.word, @errands.stack[top - 1], top)]
-    :won => @errands.stack.is_empty() and @deeds == old @deeds
+  // The first right letter begins the day. From then on, a wrong one costs half a second.
+  spec is_charged = result == :stumbled and old @has_begun
+  claim @has_begun == (old @has_begun or is_right)
+  claim @ms_left == (if is_charged { max(old @ms_left - 500, 0) } else { old @ms_left })
+
+  // Only a right letter can bring a hen in reach. On a word that's in view, it does exactly if it
+  // had an egg.
+  claim identical(@yard, old @yard)
+  claim result == :ignored or @just_typed == (if is_right { some(letter) } else { none })
+  claim if is_right and not old @is_from_memory {
+    active_tiles(old self)[before.typed].has_chicken == (@chicken_in_reach() is not none)
+  }
+
+  // The bard is told of a catch, and of a stumble that cost daylight.
+  claim if result is :caught(_) {
+    @deeds == old @deeds + [:caught(before.word, @errands.stack[top - 1], top)]
+  } else {
+    @deeds == (if is_charged { old @deeds + [:stumbled] } else { old @deeds })
   }
 
   // A right letter goes on the end of what's been said, and a catch closes a bracket.
+  spec mark = Mark.letter(letter, before.word, top, before.typed)
   claim match result {
-    :advanced => marks_so_far(self)
-      == marks_so_far(old self) + [Mark.letter(letter, before.word, top, before.typed)]
-    :caught(_) => marks_so_far(self)
-      == marks_so_far(old self)
-        + [Mark.letter(letter, before.word, top, before.typed), Mark.closing]
+    :advanced => marks_so_far(self) == marks_so_far(old self) + [mark]
+    :caught(_) => marks_so_far(self) == marks_so_far(old self) + [mark, Mark.closing]
     :stumbled => marks_so_far(self) == marks_so_far(old self)
     :ignored | :won => true
   }
@@ -261,35 +275,28 @@ pub fn Day.chase(edit self) -> Bool {
   claim result
     == (not old @is_over()
       and any chicken in old @yard.chickens { old @just_typed == some(chicken.word[0]) })
-  claim if not result { identical(self, old self) }
-  claim if result {
-    any chicken in old @yard.chickens {
-      old @just_typed == some(chicken.word[0])
-        and @errands.stack == old @errands.stack + [Errand { word: chicken.word, typed: 0 }]
+
+  // The hen that's chased is the one that the page lights up.
+  claim match old @chicken_in_reach() {
+    none => not result and identical(self, old self)
+    some(hen) => {
+      top = old @errands.stack.size - 1
+      result
+        and old @just_typed == some(hen.word[0])
+        // The active word is suspended where it is, and hers is in view from its first letter.
+        and @errands.stack == old @errands.stack + [Errand { word: hen.word, typed: 0 }]
+        and not @is_from_memory
+        // One letter can't start two chases.
+        and @just_typed is none
+        // The bard is told which hen it was, and where the suspended word broke off.
+        and @deeds == old @deeds + [:chased(hen.word, old @errands.stack[top], top + 1)]
+        and marks_so_far(self) == marks_so_far(old self) + [Mark.opening]
     }
   }
 
-  // The chicken that the page lights up is the one that's chased.
-  claim match old @chicken_in_reach() {
-    some(chicken) => result and @errands.stack[@errands.stack.size - 1].word == chicken.word
-    none => not result
-  }
-
-  // One letter can't start two chases, and starting a chase earns nothing.
-  claim if result { @just_typed is none }
-  claim if result { not @is_from_memory }
-  claim @eggs == old @eggs and @ms_left == old @ms_left and @has_begun == old @has_begun
+  // A chase takes no daylight, and brings no new hen.
+  claim @ms_left == old @ms_left and @has_begun == old @has_begun
   claim every chicken in @yard.chickens { (old @yard.chickens).has(chicken) }
-
-  // The bard is told which hen it was, and where the suspended word broke off.
-  claim if result {
-    depth = @errands.stack.size - 1
-    @deeds == old @deeds + [:chased(@errands.stack[depth].word, @errands.stack[depth - 1], depth)]
-  }
-
-  claim if result {
-    marks_so_far(self) == marks_so_far(old self) + [Mark.opening]
-  }
 
   if @is_over() { return false }
   letter = @just_typed else return false
@@ -320,10 +327,10 @@ pub fn Day.ask_bard(edit self) -> Bool {
     identical(self, old self)
   }
 
-  // Asking for help never ends the day, loses the hero's place or costs an egg.
+  // Asking for help never ends the day, or loses the hero's place.
   claim @is_over() == old @is_over()
   claim identical(@yard, old @yard) and @has_begun == old @has_begun
-  claim identical(@errands, old @errands) and @eggs == old @eggs and @just_typed == old @just_typed
+  claim identical(@errands, old @errands) and @just_typed == old @just_typed
   claim if result { marks_so_far(self) == marks_so_far(old self) }
 
   if not @can_ask_bard() { return false }
@@ -335,22 +342,11 @@ pub fn Day.ask_bard(edit self) -> Bool {
 
 pub fn Day.pass_time(edit self, ms: Int) {
   require ms >= 0
-  claim identical(@errands, old @errands) and @eggs == old @eggs and @has_begun == old @has_begun
-
-  // A chicken that wasn't there before is from the list, and matches a letter that's still ahead.
-  claim @is_won() or every chicken in @yard.chickens {
-    active = @errands.stack[@errands.stack.size - 1]
-    (any earlier in old @yard.chickens { earlier.word == chicken.word })
-      or (chicken_words.has(chicken.word)
-        and any at in active.typed..active.word.size - 1 { active.word[at] == chicken.word[0] })
-  }
-
+  claim identical(@errands, old @errands) and @has_begun == old @has_begun
   claim @just_typed == old @just_typed and @is_from_memory == old @is_from_memory
   claim @deeds == old @deeds
   claim @is_won() or marks_so_far(self) == marks_so_far(old self)
-  claim if old @is_over() {
-    identical(self, old self)
-  } else {
+  claim if not old @is_over() {
     @ms_left == (if @has_begun { max(old @ms_left - ms, 0) } else { old @ms_left })
   }
 

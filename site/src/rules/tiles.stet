@@ -18,33 +18,27 @@ spec fn is_remembered(tiles: [Tile], errand: Errand, quest: Quest) -> Bool {
   }
 }
 
+// A word that's in view shows every letter, and an egg marks just those from which a chase could
+// yet start. The heroic word's last letter ends the day, so it has none.
+spec fn is_in_view(tiles: [Tile], errand: Errand, day: Day) -> Bool {
+  tiles.size == errand.word.size and every at, tile in tiles {
+    tile.letter == some(errand.word[at])
+      and tile.is_typed == (at < errand.typed)
+      and tile.has_chicken
+        == (at >= errand.typed
+          and (at < errand.word.size - 1 or day.errands.stack.size > 1)
+          and any chicken in day.yard.chickens { chicken.word[0] == errand.word[at] })
+  }
+}
+
 // The tiles of the active word.
 pub fn active_tiles(day: Day) -> List<Tile> {
   require not day.is_won()
   spec active = day.errands.stack[day.errands.stack.size - 1]
-  claim result.size == active.word.size
-  claim every at, tile in result {
-    tile.is_typed == (at < active.typed) and (tile.letter is none or tile.letter == active.word[at])
-  }
-
-  claim if not day.is_from_memory { result.all(tile => tile.letter is not none) }
-
-  // A resumed word's tiles say nothing about the letters that are still to be typed.
   claim if day.is_from_memory {
-    every at in active.typed..result.size { result[at] == Tile { letter: none, is_typed: false } }
-  }
-
-  claim if day.is_from_memory { is_remembered(result, active, day.quest) }
-
-  // On a word that's in view, an egg marks just the letters from which a chase could yet start.
-  // The heroic word's last letter ends the day, so it has none.
-  claim if not day.is_from_memory {
-    every at, tile in result {
-      tile.has_chicken
-        == (at >= active.typed
-          and (at < active.word.size - 1 or day.errands.stack.size > 1)
-          and any chicken in day.yard.chickens { chicken.word[0] == active.word[at] })
-    }
+    is_remembered(result, active, day.quest)
+  } else {
+    is_in_view(result, active, day)
   }
 
   if day.is_from_memory { return remembered_tiles(day, day.errands.depth()) }
@@ -60,10 +54,6 @@ pub fn active_tiles(day: Day) -> List<Tile> {
 // The tiles of each suspended word, starting with the heroic one.
 pub fn suspended_tiles(day: Day) -> List<List<Tile>> {
   claim result.size == day.errands.depth()
-  claim every depth, tiles in result {
-    every at in day.errands.stack[depth].typed..tiles.size { tiles[at].letter is none }
-  }
-
   claim every depth, tiles in result { is_remembered(tiles, day.errands.stack[depth], day.quest) }
 
   List.filled_by(day.errands.depth(), depth => remembered_tiles(day, depth))
