@@ -6,8 +6,11 @@
   --ink: #35231f;
   --soil: #2b1d1a;
   --parchment: #fff6df;
+  --straw: #f6e8c6;
+  --parchment-edge: #e9d9b4;
   --gold: #ffc93c;
   --crimson: #c23a2a;
+  --dark-crimson: #a52d1f;
   --faded: #75604f;
   --font-sans: "Iowan Old Style", "Palatino Linotype", Palatino, Georgia, "DejaVu Serif", serif;
   --font-heading: var(--font-sans);
@@ -39,7 +42,7 @@ button:where(:not(.link, .plain)) {
   &:hover { background: var(--gold); }
   &:active { translate: 0 2px; box-shadow: 0 1px 0 var(--ink); }
   &.primary { color: white; background: var(--crimson); }
-  &.primary:hover { background: #a52d1f; }
+  &.primary:hover { background: var(--dark-crimson); }
 }
 
 button.round { width: 42px; height: 42px; min-height: 0; border-radius: 50%; box-shadow: none; }
@@ -50,12 +53,6 @@ button.round:not(:hover) { background: var(--parchment); }
 }
 
 kbd { padding: 0.05em 0.55em; font: inherit; font-weight: bold; color: var(--ink); background: var(--gold); border: 0; border-radius: 1em; }
-
-dialog { color: var(--ink); background: var(--parchment); border: 3px solid var(--ink); border-radius: 20px; }
-dialog h2 { font-size: 24px; }
-dialog p { font-size: 16px; }
-@media (height < 340px) { dialog:has(.orders) { padding-block: 8px; } }
-dialog::backdrop { background: #2b1d1a88; backdrop-filter: blur(12px); }
 
 /* A phone on its side has room for its keys beside the picture, but not under it. */
 @media (pointer: coarse) and (height < 500px) and (orientation: landscape) {

@@ -1,5 +1,5 @@
 .orders { display: grid; gap: 1px; margin: 0; padding: 0; list-style: none; line-height: 1.2; font-variant-numeric: lining-nums tabular-nums; }
-li { display: flex; gap: 0.35em; align-items: center; justify-content: space-between; margin: 0; padding: 0 0.45em; color: var(--ink); background: #f6e8c6; border-radius: 0.6em; }
+li { display: flex; gap: 0.35em; align-items: center; justify-content: space-between; margin: 0; padding: 0 0.45em; color: var(--ink); background: var(--straw); border-radius: 0.6em; }
 b { white-space: nowrap; }
 .filled { background: var(--gold); }
 

@@ -26,7 +26,7 @@ pub view Pause(on.key: KeyEvent) {
         <OrderList day={game.day} is_airy={true}/>
       </div>
     }
-    <Unsaved class="unsaved"/>
+    <Unsaved place={:pause}/>
     <div class="row">
       <button
         class="primary"

@@ -14,8 +14,7 @@
   animation: rise 500ms ease-out;
 }
 
-/* The verdict gives way to a couplet that needs its room, as far as its heading, and then scrolls. */
-header { flex-shrink: 1000; min-height: 5.5em; overflow-y: auto; padding: 1.1em 1.5em 0.9em; border-bottom: 2px solid #e9d9b4; }
+header { padding: 1.1em 1.5em 0.9em; border-bottom: 2px solid var(--parchment-edge); }
 h1 { margin: 0 0 0.3em; font-size: 1.8em; font-weight: bold; line-height: 1.15; }
 
 .tally { display: flex; flex-wrap: wrap; gap: 0.3em 1.1em; align-items: center; margin: 0; padding: 0; list-style: none; }
@@ -25,25 +24,36 @@ h1 { margin: 0 0 0.3em; font-size: 1.8em; font-weight: bold; line-height: 1.15; 
 .market { margin-top: 0.5em; font-size: 0.85em; }
 .standing { margin: 0.5em 0 0; font-size: 0.92em; color: var(--faded); }
 
-.verses { position: relative; flex: auto; min-height: 0; }
-.room { padding: 0.2em 1.5em 1em; overflow-y: scroll; visibility: hidden; }
-
-/* A reversed column stays scrolled to its end as verses arrive, unless the reader has scrolled away. */
-.scroll { position: absolute; inset: 0; display: flex; flex-direction: column-reverse; padding: 1em 1.5em; overflow-y: auto; outline-offset: -3px; }
-.scroll > div { margin-bottom: auto; }
-
+.scroll { padding: 1em 1.5em; outline-offset: -3px; }
 .utterance { margin: 0 0 0.8em; font-size: 1.3em; }
 
 .verse, .twin { margin-block: 0 0.75em; padding-inline-start: 0.7em; font-style: italic; line-height: 1.4; border-inline-start: 4px solid; animation: rise 500ms ease-out; }
 :is(.verse, .twin) span { display: block; padding-inline-start: 1em; text-indent: -1em; }
 
-footer { display: flex; flex-wrap: wrap; gap: 0.6em; padding: 0.8em 1.5em; background: #f6e8c6; }
-.unsaved { flex: 1 1 13em; margin: 0; align-self: center; color: #a52d1f; }
+footer { display: flex; flex-wrap: wrap; gap: 0.6em; padding: 0.8em 1.5em; background: var(--straw); }
 
 @keyframes rise { from { opacity: 0; translate: 0 12px; } }
 
-/* Where there's room, the utterance stays in sight while the verses go by. It can't leave its
-   parent's box, which ends above what's floated, so the latest couplet pushes it out of the way. */
+/* The couplet that's being sung is kept whole and uncovered by four things, which work together.
+
+   1. The scrolling box lies over .verses, and so adds nothing to its height. Its column is reversed,
+      so it stays at its end as couplets arrive, unless the reader has scrolled away. */
+.verses { position: relative; flex: auto; min-height: 0; }
+.scroll { position: absolute; inset: 0; display: flex; flex-direction: column-reverse; overflow-y: auto; }
+.scroll > div { margin-bottom: auto; }
+
+/* 2. The height that .verses asks for comes from .room alone, which holds an unseen twin of the latest
+      couplet. It has the box's side padding and a scroll bar, so that the twin wraps as the couplet does. */
+.room { padding: 0.2em 1.5em 1em; overflow-y: scroll; visibility: hidden; }
+
+/* 3. If the panel hasn't that much height to give, the verdict shrinks 1000 times as readily as
+      .verses. So it gives way first, as far as its heading, and then scrolls. */
+header { flex-shrink: 1000; min-height: 5.5em; overflow-y: auto; }
+
+/* 4. In a large window the one-breath line is sticky, and stays in sight while the verses go by. What's
+      sticky can't leave its parent, the inner div, and floating the latest couplet makes that div end
+      above it. So the couplet pushes the line out of the way, and never slides under it. The outer div
+      still holds the float, so the box scrolls as far as that. */
 @container (aspect-ratio > 1.25) and (height > 600px) {
   .scroll { padding-top: 0; }
   .utterance { position: sticky; top: 0; z-index: 1; max-height: 6.4em; margin: 0; padding-block: 0.7em; overflow-y: auto; background: var(--parchment); }
@@ -75,13 +85,14 @@ footer { display: flex; flex-wrap: wrap; gap: 0.6em; padding: 0.8em 1.5em; backg
   footer button { min-height: 34px; padding-block: 0; font-size: 14px; }
 }
 
+/* In a small window, a couplet that names many hens takes smaller type. */
 @container (width < 1100px) or (height < 560px) {
   .long { font-size: max(11px, 0.75em); }
 }
 
 /* On the smallest phone, the notice of a failed save takes room that a long couplet needs. */
 @container (width < 360px) and (height < 520px) {
-  .recital:has(.unsaved) .verses { font-size: 12.5px; }
+  .recital:has(:global(.unsaved)) .verses { font-size: 12.5px; }
 }
 
 @container (height < 320px) {

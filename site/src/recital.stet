@@ -57,6 +57,7 @@ pub view Recital() {
     <Verdict/>
     <div class="verses">
       // This unseen twin of the couplet that's being sung holds room for it, and for the link.
+      // recital.css says how that, and the two divs round the verses, keep the couplet in view.
       <div class="room">
         <Verse class="twin" couplet={@couplets[@sung - 1]}/>
         if @sung < @couplets.size { <br/> }
@@ -81,7 +82,7 @@ pub view Recital() {
       <button class="primary" on.click={game.play_again()}>"Play again"</button>
       <button on.click={game.go_home()}>"Quests"</button>
       <CopyButton couplets={@couplets}/>
-      <Unsaved class="unsaved"/>
+      <Unsaved place={:ballad}/>
     </footer>
   </section>
 }

@@ -52,7 +52,7 @@ fn choose_market() {
 
 pub view QuestMenu() {
   <nav aria-label="Quests">
-    <Unsaved class="unsaved"/>
+    <Unsaved place={:title}/>
     for quest in Quest.all {
       is_chosen = menu.choice == :quest(quest)
       <button

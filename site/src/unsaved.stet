@@ -3,7 +3,9 @@
 import ./ledger
 import ./sound
 
-pub view Unsaved(...p) {
+pub type Place = title | pause | ballad
+
+pub view Unsaved(place: Place) {
   saves = [
     (ledger.is_best_unsaved, "your best"),
     (ledger.is_win_unsaved, "your market win"),
@@ -11,6 +13,9 @@ pub view Unsaved(...p) {
   ]
 
   unsaved = saves.filter_map(((has_failed, name)) => if has_failed { some(name) } else { none })
+
   if unsaved.is_empty() { return }
-  <p role="alert" ...>"This device couldn’t save {unsaved.join(" or ")}."</p>
+  <p role="alert" class="unsaved on-{place.name}">
+    "This device couldn’t save {unsaved.join(" or ")}."
+  </p>
 }
