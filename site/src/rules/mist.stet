@@ -6,7 +6,7 @@ import ./day { Day }
 pub fn letters_in_mist(day: Day, depth: Int) -> Int {
   require 0 <= depth < day.errands.stack.size
 
-  is_in_view = depth == day.errands.depth() and not day.is_from_memory
-  if is_in_view or not day.quest.is_misty { return 0 }
-  max(day.errands.stack[depth].typed - 1, 0)
+  if not day.quest.is_misty { return 0 }
+  is_in_view = not day.is_from_memory and depth == day.errands.depth()
+  if is_in_view { 0 } else { max(day.errands.stack[depth].typed - 1, 0) }
 }
