@@ -108,6 +108,8 @@ test "a try counts for the date that it started on, and the next is practice"
     with Clock = clock_at("2027-07-01T23:59:57Z") {
   set_time_limit(5m)
   tab = start_market()
+
+  // This goes past midnight.
   wait(4s)
   expect tab.count(css(".practice")) == 0
   eggs = win_nested(tab, 3)

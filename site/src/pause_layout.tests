@@ -1,7 +1,7 @@
 // However long the day so far is, it can all be read, and leaves the rest of the pause in view.
 import test_tabs { BrowserTab, becomes_true, css, wait }
 import ./faults { find_broken_pieces, find_misfits, shows_whole }
-import ./marketgoer { clock_at }
+import ./marketgoer { blacksmiths_dragon, clock_at }
 import ./player {
   active_word, approach_chicken, chase_next, open_phone, open_title, start, text_of, type_keys,
 }
@@ -70,10 +70,9 @@ test "so can twenty chases of practice, beside its mark"
   expect_twenty_chases_to_be_read(4)
 }
 
-// The blacksmith's order is the longest.
 test "a long line fits every window, breaks only beside a bracket, and scrolls by touch" {
   set_time_limit(10m)
-  tab = open_phone(320, 480, address: "/?market=2027-04-14")
+  tab = open_phone(320, 480, address: blacksmiths_dragon)
   pause_after(tab, 45)
   expect_no_faults(tab, every_window, () => find_pause_faults(tab, 4) + find_broken_pieces(tab))
   for (width, height) in smallest_windows {

@@ -1,6 +1,6 @@
 import test_tabs { BrowserTab, css, wait }
 import ./faults { expect_to_fit_every_window }
-import ./marketgoer { clock_at, store_win }
+import ./marketgoer { blacksmiths_dragon, clock_at, store_win }
 import ./player { active_word, couplet_gap, open_phone, text_of, type_keys, win_nested }
 import ./windows { smallest_windows }
 
@@ -103,9 +103,9 @@ test "a best that couldn't be saved is saved with the next, and its notice goes"
   expect text_of(tab, ".best") == "Best: {troll} eggs | Best: {wizard} eggs | Not yet won"
 }
 
-// The blacksmith's market has the longest orders, and large records take the most room.
+// Large records take the most room.
 fn fail_to_save_best_and_mute() -> BrowserTab {
-  tab = open_phone(320, 480, address: "/?market=2027-04-14")
+  tab = open_phone(320, 480, address: blacksmiths_dragon)
   tab.set_reduced_motion(true)
   tab.store(:local, "records", `{"eggs": {"wizard": 1234, "dragon": 1234}}`)
   store_win(tab, "2027-01-09", 3, 1234)
